@@ -1,0 +1,78 @@
+// Polynomials in x, with exact coefficients.
+import ./notation
+import ./ratio { Ratio }
+
+// The constant comes first, and the last coefficient is never 0, so `==` compares polynomials.
+pub type Poly { pub readonly coefficients: List<Ratio> }
+
+pub fn of(take coefficients: List<Ratio>) -> Poly {
+  while coefficients.last() is some(last) and last.is_zero() { _ = coefficients.pop() }
+  Poly { coefficients }
+}
+
+pub fn zero() -> Poly { of([]) }
+pub fn constant(value: Ratio) -> Poly { of([value]) }
+
+// The polynomial (x - start)^power.
+pub fn shifted_power(start: Ratio, power: Size) -> Poly {
+  var product = constant(ratio.one())
+  for _ in 0..power { product = product.mul(of([start.neg(), ratio.one()])) }
+  product
+}
+
+pub fn Poly.is_zero(self) -> Bool { @coefficients.is_empty() }
+
+// The highest power, which is -1 for the zero polynomial.
+pub fn Poly.degree(self) -> Int { @coefficients.size - 1 }
+
+pub fn Poly.coefficient(self, power: Size) -> Ratio {
+  if power < @coefficients.size { @coefficients[power] } else { ratio.zero() }
+}
+
+pub fn Poly.at(self, x: Ratio) -> Ratio {
+  var value = ratio.zero()
+  for coefficient in reverse @coefficients { value = value.mul(x).add(coefficient) }
+  value
+}
+
+pub fn Poly.add(self, other: Poly) -> Poly {
+  size = max(@coefficients.size, other.coefficients.size)
+  of(List.filled_by(size, power => @coefficient(power).add(other.coefficient(power))))
+}
+
+pub fn Poly.neg(self) -> Poly { of(@coefficients.map(each => each.neg())) }
+pub fn Poly.sub(self, other: Poly) -> Poly { @add(other.neg()) }
+pub fn Poly.scaled(self, factor: Ratio) -> Poly { of(@coefficients.map(each => each.mul(factor))) }
+
+pub fn Poly.mul(self, other: Poly) -> Poly {
+  var product = List.filled(@coefficients.size + other.coefficients.size, ratio.zero())
+  for i, left in @coefficients {
+    for j, right in other.coefficients { product[i + j] = product[i + j].add(left.mul(right)) }
+  }
+
+  of(product)
+}
+
+pub fn Poly.derivative(self) -> Poly {
+  size = max(@degree(), 0)
+  of(List.filled_by(size, power => @coefficients[power + 1].mul(ratio.whole(power + 1))))
+}
+
+// The parts of the written polynomial, from the highest power down.
+pub fn Poly.written(self) -> List<Text> {
+  var parts = List<(Ratio, Text)>()
+  for power, coefficient in reverse @coefficients {
+    parts.push(
+      (
+        coefficient,
+        match power {
+          0 => ""
+          1 => "x"
+          else => "x^{power}"
+        },
+      )
+    )
+  }
+
+  notation.signed_parts(parts)
+}
