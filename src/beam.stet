@@ -1,0 +1,47 @@
+// A beam, and what holds it and loads it.
+//
+// Positions are measured from the left end. Loads are positive downward, and couples clockwise.
+import ./ratio { Ratio }
+
+// Only beam_file builds one from a user's words, and it sees to what the comments here say.
+pub data Beam {
+  length: Ratio,
+  units: Units?,
+  sections: List<Section>,  // from left to right, covering the beam once
+  supports: List<Support>,  // from left to right, each in a place of its own
+  hinges: List<Ratio>,      // the same, and never at an end, a fixed support or a couple
+  loads: List<Load>,
+}
+
+// These only label the answers. Nothing is converted.
+pub data Units { force: Text, length: Text }
+
+// A stretch of the beam, with `start` below `end`.
+pub data Stretch { start: Ratio, end: Ratio }
+
+// A stretch of one stiffness, EI, which is above 0.
+pub data Section { stretch: Stretch, stiffness: Ratio }
+
+pub data Support { at: Ratio, kind: SupportKind }
+
+// A spring holds the force that it takes to press it down by one unit of length.
+pub type SupportKind = pin | roller | fixed | spring(Ratio)
+
+pub type Load = point(Lump) | couple(Lump) | spread(Spread)
+
+// A force or a couple that acts in one place.
+pub data Lump { size: Ratio, at: Ratio }
+
+// A load per unit of length, which runs in a straight line from `first` to `last`.
+pub data Spread { stretch: Stretch, first: Ratio, last: Ratio }
+
+pub fn Stretch.length(self) -> Ratio { @end.sub(@start) }
+pub fn Stretch.has(self, x: Ratio) -> Bool { @start.is_at_most(x) and x.is_at_most(@end) }
+pub fn Stretch.has_inside(self, x: Ratio) -> Bool { @start.is_below(x) and x.is_below(@end) }
+pub fn Stretch.covers(self, other: Stretch) -> Bool { @has(other.start) and @has(other.end) }
+
+// The stretches between neighboring places, which may be given in any order and more than once.
+pub fn stretches_between(take places: List<Ratio>) -> List<Stretch> {
+  cuts = ratio.sorted_distinct(places)
+  List.filled_by(max(cuts.size - 1, 0), i => Stretch { start: cuts[i], end: cuts[i + 1] })
+}

@@ -1,0 +1,227 @@
+// Reads the text that describes a beam, and refuses any that doesn't describe exactly one.
+import printf
+import unicode
+import ./beam { Beam, Load, Lump, Section, Spread, Stretch, Support, SupportKind, Units }
+import ./notation
+import ./ratio { Ratio }
+
+pub data Mistake { line: Int?, message: Text }
+
+// What's wrong with a line, before its number is attached.
+type Complaint { message: Text }
+
+table Keyword | example: Str {
+  length      | "'length 10'"
+  units       | "'units kN m'"
+  stiffness   | "'stiffness 20000' or 'stiffness 40000 from 0 to 4'"
+  pin         | "'pin at 0'"
+  roller      | "'roller at 6'"
+  fixed       | "'fixed at 0'"
+  spring      | "'spring 500 at 3'"
+  hinge       | "'hinge at 4'"
+  point       | "'point 12 at 3'"
+  couple      | "'couple 5 at 3'"
+  spread      | "'spread 2 from 0 to 6' or 'spread 0 to 4 from 0 to 6'"
+}
+
+type Entry =
+  | length(Ratio)
+  | units(Units)
+  | stiffness(Ratio)
+  | section(Section)
+  | support(Support)
+  | hinge(Ratio)
+  | load(Load)
+
+pub fn read(text: Str) -> Beam {
+  var entries = List<(Int, Entry)>()
+  for index, line in text.trim_prefix("\u{feff}").lines() {
+    words = unicode.words(line.cut('#').0)
+    if words.is_empty() { continue }
+    entry = read_entry(words) catch e { fail Mistake { line: index + 1, message: e.message } }
+    entries.push((index + 1, entry))
+  }
+
+  lengths = entries.filter_map(((_, entry)) => if entry is :length(n) { some(n) } else { none })
+  length = lengths.first() else fail Mistake {
+    line: none,
+    message: "the beam needs a length, such as {Keyword.length.example}",
+  }
+
+  var draft = Draft { length }
+  for (line, entry) in entries {
+    draft.add(entry) catch e { fail Mistake { line, message: e.message } }
+  }
+
+  draft.finish() catch e { fail Mistake { line: none, message: e.message } }
+}
+
+fn complain(message: Str) -> never { fail Complaint { message } }
+
+fn read_entry(words: [Str]) -> Entry {
+  keyword = Keyword.from_name(words[0].lower_ascii()) else {
+    known = Keyword.all.map(each => Text(each.name)).join(", ")
+    complain("{quoted(words[0])} isn't one of the words that start a line: {known}")
+  }
+
+  match (keyword, words[1..]) {
+    (:length, [length]) => :length(positive(length, "the length"))
+    (:units, [force, length]) => :units(Units { force: label(force), length: label(length) })
+    (:stiffness, [value]) => :stiffness(positive(value, "a stiffness"))
+    (:stiffness, [value, "from", start, "to", end]) =>
+      :section(Section { stiffness: positive(value, "a stiffness"), stretch: stretch(start, end) })
+    (:pin, ["at", x]) => support(:pin, x)
+    (:roller, ["at", x]) => support(:roller, x)
+    (:fixed, ["at", x]) => support(:fixed, x)
+    (:spring, [rate, "at", x]) => support(:spring(positive(rate, "a spring's stiffness")), x)
+    (:hinge, ["at", x]) => :hinge(number(x))
+    (:point, [size, "at", x]) => :load(:point(Lump { size: number(size), at: number(x) }))
+    (:couple, [size, "at", x]) => :load(:couple(Lump { size: number(size), at: number(x) }))
+    (:spread, [size, "from", start, "to", end]) => spread(size, size, start, end)
+    (:spread, [first, "to", last, "from", start, "to", end]) => spread(first, last, start, end)
+    else => complain("write this line like {keyword.example}")
+  }
+}
+
+fn support(kind: SupportKind, at: Str) -> Entry { :support(Support { kind, at: number(at) }) }
+
+fn spread(first: Str, last: Str, start: Str, end: Str) -> Entry {
+  :load(:spread(Spread { first: number(first), last: number(last), stretch: stretch(start, end) }))
+}
+
+fn stretch(start: Str, end: Str) -> Stretch {
+  read = Stretch { start: number(start), end: number(end) }
+  if not read.start.is_below(read.end) { complain("'from' has to be left of 'to'") }
+  read
+}
+
+fn number(word: Str) -> Ratio {
+  notation.read(word) else complain("{quoted(word)} isn't a number such as 2.5, 10/3 or 2e4")
+}
+
+fn positive(word: Str, what: Str) -> Ratio {
+  value = number(word)
+  if value.sign() <= 0 { complain("{what} has to be above 0") }
+  value
+}
+
+fn label(word: Str) -> Text { printf.replace_control_chars(word) }
+fn quoted(word: Str) -> Text { "'{label(word)}'" }
+
+// A beam whose lines are still being added, each checked against those before it.
+type Draft {
+  length: Ratio,
+  has_length_line: Bool = false,
+  units: Units? = none,
+  usual_stiffness: Ratio? = none,
+  sections: List<Section> = [],
+  supports: List<Support> = [],
+  hinges: List<Ratio> = [],
+  loads: List<Load> = [],
+}
+
+fn Draft.add(edit self, entry: Entry) {
+  match entry {
+    :length(_) => {
+      if @has_length_line { complain("the length is already given") }
+      @has_length_line = true
+    }
+    :units(units) => {
+      if @units is not none { complain("the units are already given") }
+      @units = units
+    }
+    :stiffness(stiffness) => {
+      if @usual_stiffness is not none { complain("the whole beam's stiffness is already given") }
+      @usual_stiffness = stiffness
+    }
+    :section(section) => @add_section(section)
+    :support(added) => @add_support(added)
+    :hinge(at) => @add_hinge(at)
+    :load(load) => @add_load(load)
+  }
+}
+
+fn Draft.add_section(edit self, section: Section) {
+  Stretch { start, end } = section.stretch
+  @check_on_beam([start, end])
+  if @sections.any(
+    other => other.stretch.start.is_below(end) and start.is_below(other.stretch.end)
+  ) {
+    complain("part of this stretch already has a stiffness of its own")
+  }
+
+  @sections.push(section)
+}
+
+fn Draft.add_support(edit self, added: Support) {
+  @check_on_beam([added.at])
+  if @supports.any(other => other.at == added.at) { complain("there's already a support there") }
+  @supports.push(added)
+  @check_hinge_is_clear(added.at)
+}
+
+fn Draft.add_hinge(edit self, at: Ratio) {
+  @check_on_beam([at])
+  if at.is_zero() or at == @length {
+    complain("a hinge joins two parts of the beam, so it can't be at an end. Did you mean a pin?")
+  }
+
+  if @hinges.has(at) { complain("there's already a hinge there") }
+  @hinges.push(at)
+  @check_hinge_is_clear(at)
+}
+
+fn Draft.add_load(edit self, load: Load) {
+  match load {
+    :point(lump) | :couple(lump) => @check_on_beam([lump.at])
+    :spread(spread) => @check_on_beam([spread.stretch.start, spread.stretch.end])
+  }
+
+  @loads.push(load)
+  if load is :couple(couple) { @check_hinge_is_clear(couple.at) }
+}
+
+fn Draft.check_on_beam(self, places: [Ratio]) {
+  for x in places {
+    if x.sign() < 0 or @length.is_below(x) {
+      complain(
+        "{notation.exact(x)} is off the beam, which runs from 0 to {notation.exact(@length)}"
+      )
+    }
+  }
+}
+
+// Whatever turns the beam right at a hinge could act on either side, with different answers.
+fn Draft.check_hinge_is_clear(self, at: Ratio) {
+  if not @hinges.has(at) { return }
+  if @supports.any(each => each.at == at and each.kind is :fixed) {
+    complain("a fixed support can't be at a hinge, since it isn't clear which side it would hold")
+  }
+
+  if @loads.any(load => load is :couple(couple) and couple.at == at) {
+    complain("a couple can't be at a hinge, since it isn't clear which side it would turn")
+  }
+}
+
+fn Draft.finish(self) -> Beam {
+  var supports = @supports
+  supports.sort_with((a, b) => a.at.is_below(b.at))
+  var cuts: List<Ratio> = [ratio.zero(), @length]
+  for section in @sections { cuts.extend([section.stretch.start, section.stretch.end]) }
+  var sections = List<Section>()
+  for each in beam.stretches_between(cuts) {
+    sections.push(Section { stretch: each, stiffness: @stiffness_of(each) })
+  }
+
+  hinges = ratio.sorted_distinct(@hinges)
+  Beam { length: @length, units: @units, sections, supports, hinges, loads: @loads }
+}
+
+fn Draft.stiffness_of(self, part: Stretch) -> Ratio {
+  if @sections.first_where(section => section.stretch == part) is some(own) { return own.stiffness }
+  @usual_stiffness else complain(
+    "the beam needs a stiffness (EI) from {notation.exact(part.start)} to "
+      + "{notation.exact(part.end)}. If it's the same all along, 'stiffness 1' gives the right "
+      + "forces on rigid supports"
+  )
+}
