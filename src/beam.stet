@@ -45,3 +45,18 @@ pub fn stretches_between(take places: List<Ratio>) -> List<Stretch> {
   cuts = ratio.sorted_distinct(places)
   List.filled_by(max(cuts.size - 1, 0), i => Stretch { start: cuts[i], end: cuts[i + 1] })
 }
+
+// The stretches on which nothing starts, ends or acts, so that each curve is one polynomial.
+pub fn Beam.plain_stretches(self) -> List<Stretch> {
+  var places = @hinges + @supports.map(support => support.at)
+  for section in @sections { places.extend([section.stretch.start, section.stretch.end]) }
+  for load in @loads { places.append(load.places()) }
+  stretches_between(places)
+}
+
+pub fn Load.places(self) -> List<Ratio> {
+  match self {
+    :point(lump) | :couple(lump) => [lump.at]
+    :spread(spread) => [spread.stretch.start, spread.stretch.end]
+  }
+}

@@ -172,11 +172,7 @@ fn Draft.add_hinge(edit self, at: Ratio) {
 }
 
 fn Draft.add_load(edit self, load: Load) {
-  match load {
-    :point(lump) | :couple(lump) => @check_on_beam([lump.at])
-    :spread(spread) => @check_on_beam([spread.stretch.start, spread.stretch.end])
-  }
-
+  @check_on_beam(load.places())
   @loads.push(load)
   if load is :couple(couple) { @check_hinge_is_clear(couple.at) }
 }

@@ -1,0 +1,58 @@
+// Solves a beam, or refuses one that could swing.
+import ./answer { Answer, Piece, Reaction }
+import ./beam { Beam, Stretch }
+import ./linear { Solved }
+import ./macaulay { Working }
+import ./ratio { Ratio }
+import ./stability
+
+pub type Solution {
+  pub readonly beam: Beam,
+  pub readonly working: Working,
+  pub readonly solved: Solved,
+  pub readonly answer: Answer,
+}
+
+pub data CouldSwing { parts: List<Stretch> }
+
+pub fn solve(subject: Beam) -> Solution {
+  parts = stability.loose_parts(subject)
+  if not parts.is_empty() { fail CouldSwing { parts } }
+  working = macaulay.work_out(subject)
+  equations = working.conditions.map(condition => condition.equation)
+  solved = linear.solve(equations) else panic("a stable beam has exactly one solution")
+  found = Answer {
+    reactions: reactions(subject, working, solved.values),
+    pieces: pieces(subject, working, solved.values),
+  }
+
+  Solution { beam: subject, working, solved, answer: found }
+}
+
+fn reactions(subject: Beam, working: Working, values: [Ratio]) -> List<Reaction> {
+  List.filled_by(subject.supports.size, i => {
+    is_fixed = subject.supports[i].kind is :fixed
+    Reaction {
+      force: values[working.unknown_for(:force(i))],
+      moment: if is_fixed { values[working.unknown_for(:moment(i))] } else { ratio.zero() },
+    }
+  })
+}
+
+fn pieces(subject: Beam, working: Working, values: [Ratio]) -> List<Piece> {
+  stretches = subject.plain_stretches()
+  flexibility = ratio.one().div(working.stiffness)
+  loads = working.load.pieces(stretches, values)
+  shears = working.shear.pieces(stretches, values)
+  moments = working.moment.pieces(stretches, values)
+  slopes = working.slope.scaled(flexibility).pieces(stretches, values)
+  sags = working.sag.scaled(flexibility).pieces(stretches, values)
+  List.filled_by(stretches.size, i => Piece {
+    stretch: stretches[i],
+    load: loads[i],
+    shear: shears[i],
+    moment: moments[i],
+    slope: slopes[i],
+    sag: sags[i],
+  })
+}
