@@ -1,5 +1,6 @@
 // Solves a beam, or refuses one that could swing.
 import ./answer { Answer, Piece, Reaction }
+import ./audit
 import ./beam { Beam, Stretch }
 import ./linear { Solved }
 import ./macaulay { Working }
@@ -12,6 +13,10 @@ pub type Solution {
   pub readonly solved: Solved,
   pub readonly answer: Answer,
 }
+  // These hold because `solve` checks them on every call.
+  claim audit.is_balanced(@beam, @answer)
+  claim audit.obeys_supports(@beam, @answer)
+  claim audit.curves_follow(@beam, @answer)
 
 pub data CouldSwing { parts: List<Stretch> }
 
@@ -26,6 +31,9 @@ pub fn solve(subject: Beam) -> Solution {
     pieces: pieces(subject, working, solved.values),
   }
 
+  if not audit.is_balanced(subject, found) { panic("the support forces don't balance the loads") }
+  if not audit.obeys_supports(subject, found) { panic("the answer doesn't obey the supports") }
+  if not audit.curves_follow(subject, found) { panic("the curves don't follow from the loads") }
   Solution { beam: subject, working, solved, answer: found }
 }
 
