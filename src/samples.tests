@@ -8,3 +8,56 @@ pub fn beam_of(lines: Str) -> Beam {
   stiffness = if lines.contains("stiffness") { "" } else { "\nstiffness 1" }
   beam_file.read(lines.replace(";", "\n") + stiffness) catch e { panic("{e.message}") }
 }
+
+pub type Small = Int where -4 <= it <= 4
+pub type Positive = Int where 1 <= it <= 4
+pub type Holder = nothing | pin | roller | fixed | spring(Positive)
+
+// A place on a generated beam. The last three fields describe the span to its right.
+pub data Station {
+  holder: Holder,
+  wants_hinge: Bool,
+  point: Small,
+  couple: Small,
+  thirds_to_next: Positive,
+  stiffness: Positive,
+  spread: (Small, Small),
+}
+
+// A generated beam. `overall` is a spread load on all of it, on top of each span's own.
+pub data Plan { stations: [Station; 5], last: Positive, overall: Small }
+
+pub fn Plan.thirds_at(self, i: Int) -> Int { @stations[..i].sum(each => Int(each.thirds_to_next)) }
+
+// A hinge is left out wherever a description can't have one.
+pub fn Plan.has_hinge(self, i: Int) -> Bool {
+  0 < i < @last and @stations[i].wants_hinge and @stations[i].holder is not :fixed
+}
+
+pub fn Plan.couple_at(self, i: Int) -> Int {
+  if @has_hinge(i) { 0 } else { @stations[i].couple }
+}
+
+pub fn Plan.text(self) -> Text {
+  length = "{@thirds_at(@last)}/3"
+  var lines: List<Text> = ["length {length}", "spread {@overall} from 0 to {length}"]
+  for i, station in @stations[..@last + 1] {
+    x = "{@thirds_at(i)}/3"
+    match station.holder {
+      :nothing => {}
+      :pin | :roller | :fixed => lines.push("{station.holder} at {x}")
+      :spring(rate) => lines.push("spring {rate} at {x}")
+    }
+
+    if @has_hinge(i) { lines.push("hinge at {x}") }
+    if station.point != 0 { lines.push("point {station.point} at {x}") }
+    if @couple_at(i) != 0 { lines.push("couple {station.couple} at {x}") }
+    if i < @last {
+      span = "from {x} to {@thirds_at(i + 1)}/3"
+      lines.push("stiffness {station.stiffness} {span}")
+      lines.push("spread {station.spread.0} to {station.spread.1} {span}")
+    }
+  }
+
+  lines.join("\n")
+}

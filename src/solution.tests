@@ -1,5 +1,6 @@
 import ./notation
-import ./samples { beam_of }
+import ./samples { Plan, beam_of }
+import ./stiffness_method
 
 // Each support's force, and its clockwise moment if it has one.
 fn forces(lines: Str) -> Text {
@@ -71,3 +72,24 @@ test "a cantilever whose inner half is twice as stiff sags by 3PL^3/16EI" {
 }
 
 expect solve(beam_of("length 2; pin at 1")) fails CouldSwing { .. }
+
+test "the stiffness method refuses the same beams, and solves the rest alike" (plan: Plan) {
+  subject = beam_of(plan.text())
+  outcomes = stiffness_method.outcomes(plan) else {
+    expect solve(subject) fails CouldSwing { .. }
+    return
+  }
+
+  found = solve(subject).answer
+  var reactions = List<Reaction>()
+  for i, outcome in outcomes {
+    piece = found.pieces[min(i, plan.last - 1)]
+    x = ratio.fraction(plan.thirds_at(i), 3)
+    expect piece.sag.at(x) == outcome.sag and piece.slope.at(x) == outcome.slope_to_right
+    if plan.stations[i].holder is not :nothing {
+      reactions.push(Reaction { force: outcome.force_up, moment: outcome.clockwise })
+    }
+  }
+
+  expect found.reactions == reactions
+}
