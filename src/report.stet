@@ -1,0 +1,89 @@
+// Writes out a solved beam: the question, the working and the answers.
+import ./audit
+import ./beam { Beam, Load }
+import ./notation { exact }
+import ./page { Page }
+import ./solution { Solution }
+import ./wording { direction, given, unit, worked }
+
+pub fn write(solved: Solution) -> Text {
+  var out = Page()
+  write_beam(edit out, solved.beam)
+  write_forces(edit out, solved)
+  out.text
+}
+
+fn write_beam(edit out: Page, subject: Beam) {
+  out.heading("The beam")
+  var rows: List<List<Text>> = [["length", given(subject, subject.length, :length)]]
+  for section in subject.sections {
+    stiffness = given(subject, section.stiffness, :stiffness)
+    rows.push(["stiffness", "{stiffness} {wording.span(section.stretch)}"])
+  }
+
+  for i, support in subject.supports {
+    kind = match support.kind {
+      :pin => "pin"
+      :roller => "roller"
+      :fixed => "fixed"
+      :spring(rate) => "spring of {given(subject, rate, :spread)}"
+    }
+
+    rows.push(["support {wording.letter(i)}", "{kind} at x = {exact(support.at)}"])
+  }
+
+  for i, hinge in subject.hinges { rows.push(["hinge {i + 1}", "at x = {exact(hinge)}"]) }
+  for load in subject.loads { rows.push(load_row(subject, load)) }
+  out.table(rows)
+  out.paragraph(
+    "x runs from the left end. Loads and sag count as positive downward, support forces upward, "
+      + "and couples clockwise. A positive bending moment is sagging (it stretches the underside), "
+      + "and a negative one is hogging."
+  )
+}
+
+fn load_row(subject: Beam, load: Load) -> List<Text> {
+  match load {
+    :point(point) => {
+      size = given(subject, point.size.abs(), :force) + direction(point.size, "down", "up")
+      ["point load", "{size} at x = {exact(point.at)}"]
+    }
+    :couple(couple) => {
+      way = direction(couple.size, "clockwise", "anticlockwise")
+      ["couple", "{given(subject, couple.size.abs(), :moment)}{way} at x = {exact(couple.at)}"]
+    }
+    :spread(spread) => {
+      first = if spread.first == spread.last { "" } else { "{exact(spread.first)} to " }
+      [
+        "spread load",
+        "{first}{given(subject, spread.last, :spread)} {wording.span(spread.stretch)}",
+      ]
+    }
+  }
+}
+
+fn write_forces(edit out: Page, solved: Solution) {
+  subject = solved.beam
+  (force_unit, moment_unit) = (unit(subject, :force), unit(subject, :moment))
+  out.heading("Support forces")
+  var rows = List<List<Text>>()
+  for i, reaction in solved.answer.reactions {
+    support = subject.supports[i]
+    force = worked(reaction.force.abs(), force_unit) + direction(reaction.force, "up", "down")
+    rows.push(["{wording.letter(i)} at x = {exact(support.at)}", force])
+    if support.kind is :fixed {
+      way = direction(reaction.moment, "clockwise", "anticlockwise")
+      rows.push(["", "and a moment of {worked(reaction.moment.abs(), moment_unit)}{way}"])
+    }
+  }
+
+  out.table(rows)
+  sums = audit.totals(subject, solved.answer.reactions)
+  out.paragraph("Check by plain statics, with turning effects taken about the left end:")
+  out.table([
+    ["loads, down", exact(sums.load_down) + force_unit],
+    ["supports, up", exact(sums.support_up) + force_unit],
+    ["loads, clockwise", exact(sums.load_clockwise) + moment_unit],
+    ["supports, anticlockwise", exact(sums.support_anticlockwise) + moment_unit],
+  ])
+}
