@@ -61,18 +61,13 @@ pub fn Poly.derivative(self) -> Poly {
 // The parts of the written polynomial, from the highest power down.
 pub fn Poly.written(self) -> List<Text> {
   var parts = List<(Ratio, Text)>()
-  for power, coefficient in reverse @coefficients {
-    parts.push(
-      (
-        coefficient,
-        match power {
-          0 => ""
-          1 => "x"
-          else => "x^{power}"
-        },
-      )
-    )
-  }
-
+  for power, coefficient in reverse @coefficients { parts.push((coefficient, power_of_x(power))) }
   notation.signed_parts(parts)
+}
+
+// How a power of x is written after its coefficient.
+pub table power_of_x(power: Size) -> Text {
+  0    => ""
+  1    => "x"
+  else => "x^{power}"
 }

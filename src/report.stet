@@ -4,11 +4,13 @@ import ./beam { Beam, Load }
 import ./notation { exact }
 import ./page { Page }
 import ./solution { Solution }
+import ./steps
 import ./wording { direction, given, unit, worked }
 
 pub fn write(solved: Solution) -> Text {
   var out = Page()
   write_beam(edit out, solved.beam)
+  steps.write(edit out, solved)
   write_forces(edit out, solved)
   out.text
 }
