@@ -58,6 +58,46 @@ pub fn Poly.derivative(self) -> Poly {
   of(List.filled_by(size, power => @coefficients[power + 1].mul(ratio.whole(power + 1))))
 }
 
+// The quotient and the remainder of long division.
+pub fn Poly.divided_by(self, divisor: Poly) -> (Poly, Poly) {
+  require not divisor.is_zero()
+
+  degree = divisor.degree()
+  var rest = copy @coefficients
+  var quotient = List.filled(max(rest.size - degree, 0), ratio.zero())
+  for power in reverse 0..quotient.size {
+    quotient[power] = rest[power + degree].div(divisor.coefficients[degree])
+    for i, each in divisor.coefficients {
+      rest[power + i] = rest[power + i].sub(each.mul(quotient[power]))
+    }
+  }
+
+  (of(quotient), of(rest))
+}
+
+pub fn Poly.remainder(self, divisor: Poly) -> Poly { @divided_by(divisor).1 }
+
+// The same roots and signs, with a leading coefficient of 1 or -1.
+pub fn Poly.normalized(self) -> Poly {
+  leading = @coefficients.last() else return self
+  @scaled(ratio.one().div(leading.abs()))
+}
+
+// The polynomial whose roots are those that the two share, with a leading coefficient of 1.
+pub fn Poly.common_factor(self, other: Poly) -> Poly {
+  var pair = (self, other)
+  while not pair.1.is_zero() { pair = (pair.1, pair.0.remainder(pair.1).normalized()) }
+  factor = pair.0.normalized()
+  if factor.coefficients.last() == ratio.whole(-1) { factor.neg() } else { factor }
+}
+
+// The same roots, but each only once, so that the sign changes at every one.
+pub fn Poly.without_repeats(self) -> Poly {
+  require not @is_zero()
+
+  @divided_by(@common_factor(@derivative())).0.normalized()
+}
+
 // The parts of the written polynomial, from the highest power down.
 pub fn Poly.written(self) -> List<Text> {
   var parts = List<(Ratio, Text)>()

@@ -13,6 +13,16 @@ pub spec fn Ratio.is_fraction(self, top: Int, bottom: Int) -> Bool {
   @top() * bottom == top * @bottom()
 }
 
+// The order of fractions, for claims.
+pub spec fn in_order(low: Ratio, high: Ratio) -> Bool {
+  low.top() * high.bottom() <= high.top() * low.bottom()
+}
+
+pub proof fn order_is_transitive(a: Ratio, b: Ratio, c: Ratio) {
+  require in_order(a, b), in_order(b, c)
+  claim in_order(a, c)
+}
+
 pub fn whole(n: Int) -> Ratio {
   claim result.top() == n and result.bottom() == 1
 
@@ -115,6 +125,8 @@ pub fn Ratio.is_below(self, other: Ratio) -> Bool {
 }
 
 pub fn Ratio.is_at_most(self, other: Ratio) -> Bool { not other.is_below(self) }
+
+pub fn Ratio.midway_to(self, other: Ratio) -> Ratio { @add(other).div(whole(2)) }
 
 // The greatest whole number that isn't above this one.
 pub fn Ratio.floor(self) -> Integer {

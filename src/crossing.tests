@@ -1,0 +1,26 @@
+import ./notation
+import ./ratio { fraction, whole }
+
+type Positive = Int where 1 <= it <= 1_000_000
+
+fn root_of(square: Ratio) -> Crossing {
+  Crossing(poly.of([square.neg(), whole(0), whole(1)]), whole(0), square.add(whole(1)))
+}
+
+test "a square root is narrowed to a thousand places" {
+  range = root_of(whole(2)).narrowed(notation.power_of_ten(-1000))
+  expect range.width().is_at_most(notation.power_of_ten(-1000))
+  expect range.low.mul(range.low).is_below(whole(2))
+    and whole(2).is_below(range.high.mul(range.high))
+}
+
+test "a root is a fraction just when it should be" (top: Positive, bottom: Positive) {
+  number = fraction(top, bottom)
+  expect root_of(number.mul(number)).rational_root() == number
+  expect root_of(number.mul(number).mul(whole(2))).rational_root() is none
+}
+
+test "a fraction just outside the range isn't taken for the root" {
+  curve = poly.of([whole(-2), whole(0), whole(1)]).mul(poly.shifted_power(whole(1), 1))
+  expect Crossing(curve, fraction(5, 4), fraction(3, 2)).rational_root() is none
+}
