@@ -135,6 +135,14 @@ pub fn Ratio.floor(self) -> Integer {
   (@numerator.div_rem_floor(@denominator) else panic("a denominator isn't 0")).quotient
 }
 
+pub fn lower(a: Ratio, b: Ratio) -> Ratio {
+  if b.is_below(a) { b } else { a }
+}
+
+pub fn higher(a: Ratio, b: Ratio) -> Ratio {
+  if a.is_below(b) { b } else { a }
+}
+
 pub fn sum(numbers: [Ratio]) -> Ratio {
   var total = zero()
   for number in numbers { total = total.add(number) }

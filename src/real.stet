@@ -1,0 +1,150 @@
+// Numbers that may be irrational, such as where a peak is and how high it goes. They're compared
+// exactly, so two peaks tie only if they really are equal.
+import ./crossing { Crossing }
+import ./poly { Poly }
+import ./ratio { Ratio }
+
+// An irrational number is the only root of its curve in its range, and isn't a repeated one.
+pub type Real = exact(Ratio) | irrational(Crossing)
+
+pub data Bounds { low: Ratio, high: Ratio }
+
+// Bounds on the number that are no more than `width` apart.
+pub fn Real.bounds(self, width: Ratio) -> Bounds {
+  match self {
+    :exact(number) => Bounds { low: number, high: number }
+    :irrational(range) => {
+      narrow = range.narrowed(width)
+      Bounds { low: narrow.low, high: narrow.high }
+    }
+  }
+}
+
+// The widths to try, one after another, when bounds have to be narrowed until they settle
+// something.
+pub fn first_width() -> Ratio { ratio.fraction(1, 1 << 20) }
+pub fn next_width(width: Ratio) -> Ratio { width.mul(width) }
+
+// Returns -1, 0 or 1, as this number is below, equal to or above the other.
+pub fn Real.compare(self, other: Real) -> Int {
+  if @equals(other) { return 0 }
+  var width = first_width()
+  loop {
+    (mine, theirs) = (@bounds(width), other.bounds(width))
+    if mine.high.is_below(theirs.low) { return -1 }
+    if theirs.high.is_below(mine.low) { return 1 }
+    width = next_width(width)
+  }
+}
+
+// Two irrational numbers are equal if their curves share a root where their ranges overlap.
+fn Real.equals(self, other: Real) -> Bool {
+  (:irrational(a), :irrational(b)) = (self, other) else return self == other
+  low = ratio.higher(a.low, b.low)
+  high = ratio.lower(a.high, b.high)
+  low.is_below(high) and crossing.changes_sign(a.curve.common_factor(b.curve), low, high)
+}
+
+// The different roots from `low` to `high`, both included, in order.
+pub fn roots(curve: Poly, low: Ratio, high: Ratio) -> List<Real> {
+  require not curve.is_zero(), low.is_at_most(high)
+
+  chain = sturm_chain(curve.without_repeats())
+  var found = List<Real>()
+  if curve.at(low).is_zero() { found.push(:exact(low)) }
+  var waiting: List<Bounds> = [Bounds { low, high }]
+  while waiting.pop() is some(next) {
+    // By Sturm's theorem, this counts the roots above `next.low`, up to and including `next.high`.
+    count = sign_changes(chain, next.low) - sign_changes(chain, next.high)
+    if count == 0 { continue }
+    if count == 1 and not curve.at(next.low).is_zero() {
+      range = Crossing(chain[0], next.low, next.high)
+      found.push(
+        if range.rational_root() is some(root) { :exact(root) } else { :irrational(range) }
+      )
+    } else {
+      middle = next.low.midway_to(next.high)
+      waiting.push(Bounds { low: middle, high: next.high })
+      waiting.push(Bounds { low: next.low, high: middle })
+    }
+  }
+
+  found
+}
+
+fn sturm_chain(curve: Poly) -> List<Poly> {
+  var chain: List<Poly> = [curve], next = curve.derivative()
+  while not next.is_zero() {
+    after = chain[chain.size - 1].remainder(next).neg().normalized()
+    chain.push(replace(edit next, after))
+  }
+
+  chain
+}
+
+fn sign_changes(chain: [Poly], x: Ratio) -> Int {
+  signs = chain.map(each => each.at(x).sign()).filter(sign => sign != 0)
+  var changes = 0
+  for i in 1..signs.size {
+    if signs[i] != signs[i - 1] { changes += 1 }
+  }
+
+  changes
+}
+
+// Bounds on all of the curve's values for an x within these bounds.
+pub fn Bounds.through(self, curve: Poly) -> Bounds {
+  var value = Bounds { low: ratio.zero(), high: ratio.zero() }
+  for coefficient in reverse curve.coefficients {
+    products = ratio.sorted_distinct([
+      value.low.mul(@low),
+      value.low.mul(@high),
+      value.high.mul(@low),
+      value.high.mul(@high),
+    ])
+    value = Bounds {
+      low: products[0].add(coefficient),
+      high: products[products.size - 1].add(coefficient),
+    }
+  }
+
+  value
+}
+
+// The curve's value at x, which may be a fraction even if x isn't.
+pub fn value_at(curve: Poly, x: Real) -> Real {
+  match x {
+    :exact(number) => :exact(curve.at(number))
+    :irrational(range) => {
+      possible = values_at_roots(curve, range.curve)
+      var width = first_width()
+      loop {
+        near = x.bounds(width).through(curve)
+        found = roots(possible, near.low, near.high)
+        if found.is_empty() { panic("the value is within its bounds") }
+        if found.size == 1 { return found[0] }
+        width = next_width(width)
+      }
+    }
+  }
+}
+
+// The polynomial whose roots are the values of `curve` at the roots of `other`. It's the
+// characteristic polynomial of multiplying by `curve` modulo `other`, by Faddeev and LeVerrier.
+fn values_at_roots(curve: Poly, other: Poly) -> Poly {
+  var highest_first: List<Ratio> = [ratio.one()], product = poly.constant(ratio.one())
+  for step in 1..=other.degree() {
+    product = product.mul(curve).remainder(other)
+    coefficient = sum_at_roots(product, other).div(ratio.whole(-step))
+    highest_first.push(coefficient)
+    product = product.add(poly.constant(coefficient))
+  }
+
+  poly.of(highest_first.reversed())
+}
+
+// The sum of the values of `curve` at all the roots of `other`, real or not.
+fn sum_at_roots(curve: Poly, other: Poly) -> Ratio {
+  top = curve.mul(other.derivative()).remainder(other).coefficient(other.degree() - 1)
+  top.div(other.coefficient(other.degree()))
+}
