@@ -1,5 +1,6 @@
 // What solving a beam finds.
 import ./beam { Stretch }
+import ./peaks { Segment }
 import ./poly { Poly }
 import ./ratio { Ratio }
 
@@ -12,3 +13,7 @@ pub data Reaction { force: Ratio, moment: Ratio }
 // The curves on one stretch, in terms of x from the beam's left end. Shear is the upward force on
 // all that's left of x, a sagging moment is positive, and load, slope and sag are downward.
 pub data Piece { stretch: Stretch, load: Poly, shear: Poly, moment: Poly, slope: Poly, sag: Poly }
+
+pub fn Answer.curve(self, formula_of: fn(Piece) -> Poly) -> List<Segment> {
+  @pieces.map(piece => Segment { stretch: piece.stretch, formula: formula_of(piece) })
+}

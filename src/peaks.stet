@@ -1,0 +1,102 @@
+// Finds how high a piecewise curve goes, and every place where it gets there.
+import ./beam { Stretch }
+import ./poly { Poly }
+import ./ratio { Ratio }
+import ./real { Bounds, Real }
+
+// One stretch of a curve. A curve is a list of these, from left to right with no gaps.
+pub data Segment { stretch: Stretch, formula: Poly }
+
+// A peak may be on just one side of a place where the curve jumps.
+pub type Place = at(Real) | just_left(Ratio) | just_right(Ratio) | along(Stretch)
+
+pub data Peak { size: Real, places: List<Place> }
+
+// How far a curve goes above 0, and how far below. Both sizes are positive.
+pub data Peaks { positive: Peak?, negative: Peak? }
+
+// A place where the curve might be highest, with rough bounds on its value there.
+type Candidate { place: Place, x: Real, formula: Poly, value: Bounds }
+
+pub fn find(curve: [Segment]) -> Peaks {
+  require not curve.is_empty()
+
+  whole = Stretch { start: curve[0].stretch.start, end: curve[curve.size - 1].stretch.end }
+  found = curve.flat_map(segment => candidates(segment))
+  Peaks {
+    positive: highest(found, whole),
+    negative: highest(found.map(candidate => candidate.upside_down()), whole),
+  }
+}
+
+// A polynomial is highest and lowest at an end of its stretch, or where it's level.
+fn candidates(segment: Segment) -> List<Candidate> {
+  Stretch { start, end } = segment.stretch
+  gradient = segment.formula.derivative()
+  if gradient.is_zero() {
+    return [segment.candidate(:along(segment.stretch), :exact(start))]
+  }
+
+  var found: List<Candidate> = [segment.candidate(:just_right(start), :exact(start))]
+  for x in real.roots(gradient, start, end) {
+    if x is :exact(number) and not segment.stretch.has_inside(number) { continue }
+    found.push(segment.candidate(:at(x), x))
+  }
+
+  found.push(segment.candidate(:just_left(end), :exact(end)))
+  found
+}
+
+fn Segment.candidate(self, place: Place, x: Real) -> Candidate {
+  near = x.bounds(@stretch.length().mul(ratio.fraction(1, 1 << 60)))
+  Candidate { place, x, formula: @formula, value: near.through(@formula) }
+}
+
+fn Candidate.upside_down(self) -> Candidate {
+  value = Bounds { low: @value.high.neg(), high: @value.low.neg() }
+  Candidate { place: @place, x: @x, formula: @formula.neg(), value }
+}
+
+fn highest(found: [Candidate], whole: Stretch) -> Peak? {
+  // An exact value is costly, so it's only worked out where the bounds leave a chance.
+  var reached = ratio.zero()
+  for candidate in found { reached = ratio.higher(reached, candidate.value.low) }
+  var size = Real.exact(ratio.zero()), places = List<Place>()
+  for candidate in found {
+    if candidate.value.high.is_below(reached) { continue }
+    value = real.value_at(candidate.formula, candidate.x)
+    order = value.compare(size)
+    if order > 0 {
+      size = value
+      places.clear()
+    }
+
+    if order >= 0 { add_place(edit places, candidate.place, whole) }
+  }
+
+  if size == :exact(ratio.zero()) { none } else { Peak { size, places } }
+}
+
+// Adds a place to the right of the others, and joins it to the last one if they touch.
+fn add_place(edit places: List<Place>, place: Place, whole: Stretch) {
+  if places.last() is some(last) and joined(last, place) is some(both) {
+    places[places.size - 1] = both
+    return
+  }
+
+  places.push(match place {
+    :just_right(x) if x == whole.start => :at(:exact(x))
+    :just_left(x) if x == whole.end => :at(:exact(x))
+    else => place
+  })
+}
+
+fn joined(left: Place, right: Place) -> Place? {
+  match (left, right) {
+    (:just_left(a), :just_right(b)) if a == b => :at(:exact(a))
+    (:just_left(a), :along(b)) if a == b.start => right
+    (:along(a), :just_right(b)) if a.end == b => left
+    (:along(a), :along(b)) if a.end == b.start => :along(Stretch { start: a.start, end: b.end })
+    else => none
+  }
+}

@@ -1,0 +1,96 @@
+import ./ratio { fraction, whole }
+import ./samples { Plan, beam_of }
+import ./solution
+
+fn moments(lines: Str) -> Peaks {
+  find(solution.solve(beam_of(lines)).answer.curve(piece => piece.moment))
+}
+
+fn sags(lines: Str) -> Peaks {
+  find(solution.solve(beam_of(lines)).answer.curve(piece => piece.sag))
+}
+
+fn peak(size: Ratio, places: [Place]) -> Peak { Peak { size: :exact(size), places } }
+fn at(x: Int) -> Place { :at(:exact(whole(x))) }
+
+test "a propped cantilever peaks at 9wL^2/128, and wL^2/8 at the wall" {
+  expect moments("length 8; fixed at 0; roller at 8; spread 1 from 0 to 8")
+    == Peaks { positive: peak(fraction(9, 2), [at(5)]), negative: peak(whole(8), [at(0)]) }
+}
+
+test "a level peak is one stretch, even across a place where nothing changes" {
+  expect moments("length 9; pin at 0; pin at 9; point 2 at 3; point 0 at 4; point 2 at 6")
+    == Peaks {
+      positive: peak(whole(6), [:along(Stretch { start: whole(3), end: whole(6) })]),
+      negative: none,
+    }
+}
+
+test "a couple has a peak on each side" {
+  expect moments("length 4; pin at 0; pin at 4; couple 8 at 1") == Peaks {
+    positive: peak(whole(6), [:just_right(whole(1))]),
+    negative: peak(whole(2), [:just_left(whole(1))]),
+  }
+}
+
+test "a peak at a point load is named once, and both ends are named" {
+  expect moments("length 4; fixed at 0; fixed at 4; point 2 at 2")
+    == Peaks { positive: peak(whole(1), [at(2)]), negative: peak(whole(1), [at(0), at(4)]) }
+}
+
+test "two spans alike tie at irrational places, until one has the least bit more load" {
+  two_spans = "length 2; pin at 0; pin at 1; pin at 2; spread 1 from 0 to 2"
+  expect sags(two_spans).positive?.places is some([:at(:irrational(_)), :at(:irrational(_))])
+  tipped = sags("{two_spans}; point 1e-60 at 1.5").positive?.places
+  expect tipped is some([:at(x)]) and x.compare(:exact(whole(1))) == 1
+}
+
+expect moments("length 4; fixed at 0") == Peaks { positive: none, negative: none }
+
+fn names(place: Place, x: Ratio) -> Bool {
+  match place {
+    :at(named) => named == :exact(x)
+    :just_left(named) | :just_right(named) => named == x
+    :along(stretch) => stretch.has(x)
+  }
+}
+
+// Whether the segment comes within a billionth of `size`, relatively, at this place.
+fn reaches(segment: Segment, place: Place, size: Bounds) -> Bool {
+  x = match place {
+    :at(named) => named.bounds(fraction(1, 1 << 60)).low
+    :just_left(named) | :just_right(named) => named
+    :along(stretch) => stretch.start.midway_to(stretch.end)
+  }
+
+  if place is :just_left(_) and x == segment.stretch.start { return false }
+  if place is :just_right(_) and x == segment.stretch.end { return false }
+  miss = segment.formula.at(x).sub(size.low).abs()
+  segment.stretch.has(x) and miss.is_at_most(size.high.mul(fraction(1, 1_000_000_000)))
+}
+
+fn check_peak(curve: [Segment], found: Peak?) {
+  Peak { size, places } = (found else peak(whole(0), []))
+  near = size.bounds(fraction(1, 1 << 60))
+  if found is not none { expect near.low.sign() > 0 and not places.is_empty() }
+  for place in places { expect curve.any(segment => reaches(segment, place, near)) }
+  for segment in curve {
+    for step in 0..=16 {
+      x = segment.stretch.start.add(segment.stretch.length().mul(fraction(step, 16)))
+      value = segment.formula.at(x)
+      expect value.is_at_most(near.high)
+      if found is not none and size == :exact(value) { expect places.any(place => names(place, x)) }
+    }
+  }
+}
+
+test "a peak is reached where it's said to be, and nowhere else ties or beats it" (
+  plan: Plan,
+  which: u8,
+) {
+  solved = solution.solve(beam_of(plan.text())) catch _ { return }
+  curve = solved.answer.curve(piece => [piece.shear, piece.moment, piece.sag][which % 3])
+  found = find(curve)
+  check_peak(curve, found.positive)
+  check_peak(curve.map(each => Segment { ..each, formula: each.formula.neg() }), found.negative)
+}
