@@ -4,7 +4,7 @@ import system
 import ./ratio { Ratio }
 
 // A rounded number has at least this many decimal places, and this many significant digits.
-pub const digits = 6
+const digits = 6
 
 // Reads a decimal such as -2.5 or 2.1e8, or a fraction such as 10/3.
 pub fn read(word: Str) -> Ratio? {
@@ -43,7 +43,7 @@ pub fn power_of_ten(exponent: Int) -> Ratio {
 // Writes a decimal if one is exact, and otherwise a fraction.
 pub fn exact(number: Ratio) -> Text {
   places = places_to_end(number) else return "{number.numerator}/{number.denominator}"
-  fixed(number.mul(power_of_ten(places)).floor(), places)
+  fixed(number.floor_at(places), places)
 }
 
 // The same, but with a fraction in parentheses, to stand before whatever it multiplies.
@@ -61,6 +61,8 @@ pub fn about(number: Ratio) -> Text? {
 
 // How many decimal places a rounded form of this number gets.
 pub fn places_to_show(number: Ratio) -> Size {
+  claim result >= digits
+
   if number.is_zero() { return digits }
   enough = power_of_ten(digits - 1)
   var places: Size = digits

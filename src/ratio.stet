@@ -128,6 +128,16 @@ pub fn Ratio.is_at_most(self, other: Ratio) -> Bool { not other.is_below(self) }
 
 pub fn Ratio.midway_to(self, other: Ratio) -> Ratio { @add(other).div(whole(2)) }
 
+// This number rounded down to so many decimal places, in units of the last one.
+pub fn Ratio.floor_at(self, places: Size) -> Integer {
+  claim result.value() * @bottom()
+    <= @top() * big.power(10, places)
+    < (result.value() + 1) * @bottom()
+
+  shifted = @numerator.mul(Integer.from_int(10).pow(places))
+  (shifted.div_rem_floor(@denominator) else panic("a denominator isn't 0")).quotient
+}
+
 // The greatest whole number that isn't above this one.
 pub fn Ratio.floor(self) -> Integer {
   claim result.value() * @bottom() <= @top() < (result.value() + 1) * @bottom()

@@ -3,6 +3,7 @@ import ./audit
 import ./beam { Beam, Load }
 import ./notation { exact }
 import ./page { Page }
+import ./peak_report
 import ./solution { Solution }
 import ./steps
 import ./wording { direction, given, unit, worked }
@@ -12,6 +13,7 @@ pub fn write(solved: Solution) -> Text {
   write_beam(edit out, solved.beam)
   steps.write(edit out, solved)
   write_forces(edit out, solved)
+  peak_report.write(edit out, solved.beam, peak_report.find(solved.answer))
   out.text
 }
 
