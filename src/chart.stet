@@ -1,0 +1,110 @@
+// Draws a piecewise curve in text, against a scale of round numbers.
+import ./notation
+import ./peaks { Peak, Peaks, Place, Segment }
+import ./ratio { Ratio }
+
+// Columns run from 0 to this, which halves, thirds, quarters, fifths and tenths all divide.
+pub const last_column = 60
+
+// A curve's whole height is at most this many rows, give or take rounding.
+const tallest = 10
+
+pub type Style =
+  | filled   // shaded from the axis, with positive values above it
+  | hanging  // a line, with positive values below the axis, as a beam sags
+
+pub data Row { label: Text, picture: Text }
+
+type Sample { column: Int, value: Ratio }
+
+pub fn column_of(x: Ratio, length: Ratio) -> Int {
+  nearest(x.mul(ratio.whole(last_column)).div(length))
+}
+
+// Halves round away from 0, so that a curve and its mirror image look alike.
+fn nearest(number: Ratio) -> Int {
+  size = number.abs().add(ratio.fraction(1, 2)).floor().to_int() else panic("it's on the chart")
+  size * number.sign()
+}
+
+pub fn draw(curve: [Segment], found: Peaks, style: Style) -> List<Row> {
+  require not curve.is_empty()
+
+  points = samples(curve, found)
+  step = row_height(points)
+  var levels = List.filled(last_column + 1, List<Int>()), top = 0, bottom = 0
+  for point in points {
+    level = nearest(point.value.div(step))
+    levels[point.column].push(level)
+    top = max(top, level)
+    bottom = min(bottom, level)
+  }
+
+  var rows = List<Row>()
+  for level in bottom..=top {
+    var picture = ""
+    for reached in levels { picture.push(mark(level, reached, style)) }
+    rows.push(Row { label: notation.exact(step.mul(ratio.whole(level))), picture })
+  }
+
+  if style is :filled { rows.reverse() }
+  rows
+}
+
+fn mark(level: Int, reached: [Int], style: Style) -> u8 {
+  low = reached.min() else panic("every column is sampled")
+  high = reached.max() else panic("every column is sampled")
+  match style {
+    :filled if level != 0 and min(low, 0) <= level <= max(high, 0) => '#'
+    :hanging if low <= level <= high => '*'
+    else => if level == 0 { '-' } else { ' ' }
+  }
+}
+
+// The curve is read at each column, and also at its corners and peaks, which may fall between two.
+fn samples(curve: [Segment], found: Peaks) -> List<Sample> {
+  length = curve[curve.size - 1].stretch.end
+  var places = List.filled_by(last_column + 1, i => length.mul(ratio.fraction(i, last_column)))
+  for place in places_of(found.positive) + places_of(found.negative) {
+    if place is :at(x) {
+      places.push(x.bounds(length.mul(ratio.fraction(1, 1 << 40))).low)
+    }
+  }
+
+  var points = List<Sample>()
+  for segment in curve {
+    inside = places.filter(x => segment.stretch.has_inside(x))
+    for x in inside + [segment.stretch.start, segment.stretch.end] {
+      points.push(Sample { column: column_of(x, length), value: segment.formula.at(x) })
+    }
+  }
+
+  points
+}
+
+fn places_of(found: Peak?) -> List<Place> {
+  if found is some(peak) { peak.places } else { [] }
+}
+
+// The smallest of 1, 2 and 5 times a power of ten that fits the curve in.
+fn row_height(points: [Sample]) -> Ratio {
+  var top = ratio.zero(), bottom = ratio.zero()
+  for point in points {
+    top = ratio.higher(top, point.value)
+    bottom = ratio.lower(bottom, point.value)
+  }
+
+  needed = top.sub(bottom).div(ratio.whole(tallest))
+  if needed.is_zero() { return ratio.one() }
+
+  // The numbers of digits give a power of ten that's a little too small.
+  var exponent = needed.numerator.decimal().size - needed.denominator.decimal().size - 1
+  loop {
+    for multiple in [1, 2, 5] {
+      step = notation.power_of_ten(exponent).mul(ratio.whole(multiple))
+      if needed.is_at_most(step) { return step }
+    }
+
+    exponent += 1
+  }
+}
