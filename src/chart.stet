@@ -7,7 +7,7 @@ import ./ratio { Ratio }
 pub const last_column = 60
 
 // A curve's whole height is at most this many rows, give or take rounding.
-const tallest = 10
+const tallest = 15
 
 pub type Style =
   | filled   // shaded from the axis, with positive values above it

@@ -28,7 +28,7 @@ test "a sag is drawn below the axis, and fits" (plan: Plan) {
   curve = solved.answer.curve(piece => piece.sag)
   found = peaks.find(curve)
   rows = draw(curve, found, :hanging)
-  expect rows.size <= 12
+  expect rows.size <= 17
   for column in 0..=60 { expect rows.any(row => row.picture[column] == '*') }
   if found.negative is none { expect rows[0].label == "0" }
 }

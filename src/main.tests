@@ -45,3 +45,12 @@ test "a missing file exits with 2, and the help shows how to describe a beam" wi
     expect run_command("--help").stdout.contains("\nspread 2 from 0 to 6  ")
   })
 }
+
+const example: Str = embed "../examples/propped.beam"
+const example_report: Str = embed "../examples/propped.txt"
+
+test "the example's whole report" with scenarios {
+  with_tool(() => {
+    expect run_command("", input: example) == CommandResult { stdout: example_report }
+  })
+}

@@ -1,6 +1,7 @@
 // Writes out a solved beam: the question, the working and the answers.
 import ./audit
 import ./beam { Beam, Load }
+import ./diagrams
 import ./notation { exact }
 import ./page { Page }
 import ./peak_report
@@ -12,8 +13,10 @@ pub fn write(solved: Solution) -> Text {
   var out = Page()
   write_beam(edit out, solved.beam)
   steps.write(edit out, solved)
+  peaks = peak_report.find(solved.answer)
+  diagrams.write(edit out, solved, peaks)
   write_forces(edit out, solved)
-  peak_report.write(edit out, solved.beam, peak_report.find(solved.answer))
+  peak_report.write(edit out, solved.beam, peaks)
   out.text
 }
 
