@@ -29,9 +29,41 @@ pub fn Poly.coefficient(self, power: Size) -> Ratio {
   if power < @coefficients.size { @coefficients[power] } else { ratio.zero() }
 }
 
+// A polynomial's value is its constant plus x times the value of the rest. These are the top and
+// the bottom of that fraction, with nothing canceled.
+pub spec fn value_top(coefficients: [Ratio], x: Ratio) -> Int {
+  first = coefficients.first() else return 0
+  first.top() * x.bottom() * value_bottom(coefficients[1..], x)
+    + first.bottom() * x.top() * value_top(coefficients[1..], x)
+}
+
+pub spec fn value_bottom(coefficients: [Ratio], x: Ratio) -> Int {
+  claim result > 0
+
+  first = coefficients.first() else return 1
+  first.bottom() * x.bottom() * value_bottom(coefficients[1..], x)
+}
+
 pub fn Poly.at(self, x: Ratio) -> Ratio {
+  claim result.is_fraction(value_top(@coefficients, x), value_bottom(@coefficients, x))
+
   var value = ratio.zero()
-  for coefficient in reverse @coefficients { value = value.mul(x).add(coefficient) }
+  for power, coefficient in reverse @coefficients {
+    invariant value.is_fraction(
+      value_top(@coefficients[power..], x),
+      value_bottom(@coefficients[power..], x),
+    )
+
+    spec rest = @coefficients[power + 1..]
+    spec top = value_top(rest, x)
+    spec bottom = value_bottom(rest, x)
+    product = value.mul(x)
+    proof ratio.product_of_fraction(product, value, top, bottom, x)
+    value = product.add(coefficient)
+    proof ratio.sum_of_fraction(value, product, top * x.top(), bottom * x.bottom(), coefficient)
+    prove @coefficients[power..][1..] == rest
+  }
+
   value
 }
 
