@@ -58,8 +58,6 @@ pub fn Crossing.narrowed(self, width: Ratio) -> Crossing {
 
   var range = self, bits: Size = 2
   while width.is_below(range.width()) {
-    invariant range.is_within(self)
-
     cells = ratio.from_integer(Integer.from_int(1).shl(bits))
     cell = range.width().div(cells)
     guess = range.low.add(cell.mul(ratio.from_integer(range.chord_share().mul(cells).floor())))

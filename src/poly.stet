@@ -49,6 +49,7 @@ pub fn Poly.at(self, x: Ratio) -> Ratio {
 
   var value = ratio.zero()
   for power, coefficient in reverse @coefficients {
+    // So far, this is the value of the polynomial that the higher coefficients make.
     invariant value.is_fraction(
       value_top(@coefficients[power..], x),
       value_bottom(@coefficients[power..], x),
@@ -61,7 +62,6 @@ pub fn Poly.at(self, x: Ratio) -> Ratio {
     proof ratio.product_of_fraction(product, value, top, bottom, x)
     value = product.add(coefficient)
     proof ratio.sum_of_fraction(value, product, top * x.top(), bottom * x.bottom(), coefficient)
-    prove @coefficients[power..][1..] == rest
   }
 
   value

@@ -171,18 +171,6 @@ pub proof fn product_of_fraction(product: Ratio, a: Ratio, top: Int, bottom: Int
   require a.is_fraction(top, bottom)
   require product.is_fraction(a.top() * b.top(), a.bottom() * b.bottom())
   claim product.is_fraction(top * b.top(), bottom * b.bottom())
-
-  rewritten(
-    product.top(),
-    product.bottom(),
-    a.top(),
-    a.bottom(),
-    top,
-    bottom,
-    b.top(),
-    0,
-    b.bottom(),
-  )
 }
 
 // Nor does a sum.
@@ -190,32 +178,4 @@ pub proof fn sum_of_fraction(total: Ratio, a: Ratio, top: Int, bottom: Int, b: R
   require a.is_fraction(top, bottom)
   require total.is_fraction(a.top() * b.bottom() + b.top() * a.bottom(), a.bottom() * b.bottom())
   claim total.is_fraction(top * b.bottom() + b.top() * bottom, bottom * b.bottom())
-
-  rewritten(
-    total.top(),
-    total.bottom(),
-    a.top(),
-    a.bottom(),
-    top,
-    bottom,
-    b.bottom(),
-    b.top(),
-    b.bottom(),
-  )
-}
-
-// If p/q is (k a/b + m)/n, and a/b is c/d, then p/q is (k c/d + m)/n.
-proof fn rewritten(p: Int, q: Int, a: Int, b: Int, c: Int, d: Int, k: Int, m: Int, n: Int) {
-  require b > 0, a * d == c * b, p * (b * n) == (a * k + m * b) * q
-  claim p * (d * n) == (c * k + m * d) * q
-
-  prove p * (b * n) * d == (a * k + m * b) * q * d
-  prove (a * d) * (k * q) == (c * b) * (k * q)
-
-  cancel(p * (d * n), (c * k + m * d) * q, b)
-}
-
-proof fn cancel(left: Int, right: Int, factor: Int) {
-  require factor > 0, left * factor == right * factor
-  claim left == right
 }

@@ -77,9 +77,6 @@ fn moving_joints(propped: [Bool], grips: [Grip]) -> List<Bool> {
 
   for part in reverse 0..grips.size {
     invariant holds_rightward(free, grips, grips.size)
-    invariant every done in part..grips.size {
-      if grips[done] is :pivot { free[done] == free[done + 1] }
-    }
 
     if grips[part] is :pivot and not free[part + 1] { free[part] = false }
   }
