@@ -1,5 +1,8 @@
 // These tests run the real main on a simulated machine.
+import tasks
 import server/scenarios { CommandResult, run_command }
+import ./samples { Plan }
+import ./stiffness_method
 
 const propped: Str =
   "units kN m\nlength 8\nstiffness 1\nfixed at 0\nroller at 8\nspread 1 from 0 to 8"
@@ -52,5 +55,31 @@ const example_report: Str = embed "../examples/propped.txt"
 test "the example's whole report" with scenarios {
   with_tool(() => {
     expect run_command("", input: example) == CommandResult { stdout: example_report }
+  })
+}
+
+test "any beam that can be described is reported or refused" (plan: Plan) with scenarios {
+  with_tool(() => {
+    outcome = run_command("", input: plan.text())
+    if stiffness_method.outcomes(plan) is none {
+      expect outcome.exit_code == 1 and outcome.stdout == ""
+      expect outcome.stderr.starts_with("beams: the beam could swing freely from x = ")
+    } else {
+      expect outcome.exit_code == 0 and outcome.stderr == ""
+      expect outcome.stdout.contains("Where bending is greatest")
+    }
+  })
+}
+
+const bridge: Str = embed "../examples/bridge.beam"
+
+// Changes one byte of a description that has every kind of line but `fixed`, or cuts it off there.
+test "a damaged description neither crashes nor hangs" (position: u16, new_byte: u8?) {
+  var input = copy bridge.bytes
+  index = Int(position) % input.size
+  if new_byte is some(byte) { input[index] = byte } else { input.truncate(index) }
+  _ = tasks.isolated(limits: tasks.Limits { cpu: :total(10s), memory: 1 << 28 }, () => {
+    subject = beam_file.read(input.utf8_lossy()) catch _ { return 0 }
+    report.write(solution.solve(subject) catch _ { return 0 }).size
   })
 }
