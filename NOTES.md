@@ -17,3 +17,19 @@
 6. A number is printed exactly, or as a narrow range that's sure to hold it. A rounded one is only
    ever an extra, marked "about".
 7. The working that's printed is the working that gave the answer.
+
+## Other rules that a user would notice
+- A beam that could swing is refused even if its loads happen to balance, or it has none.
+- A fixed support or a couple right at a hinge is refused, since it could act on either side. A pin,
+  a roller, a spring or a point load there is fine.
+- Two supports or two hinges in one place are refused, and so are a hinge at an end, anything off
+  the beam, and two stretches of stiffness that overlap. Loads that overlap add up.
+- A support pulls down as readily as it pushes up, so the beam never lifts off one.
+- The beam has no weight of its own, and sags only by bending, with the usual small-slope theory.
+- Supports are lettered, and hinges numbered, from the left, whatever order they were given in.
+- An exponent runs from -99 to 99. A larger number can be written out in full.
+- A number is printed as a decimal if its decimal ends, and otherwise as a fraction.
+- A range or an "about" has six decimal places, or more if it takes more to show six digits.
+- Peaks are given as positive sizes. Where a curve jumps, the peak is "just left" or "just right" of
+  the place. If sagging and hogging tie for the greatest bending, both are named.
+- Diagrams round to the nearest row and column, so they're for shape and not for measuring.
