@@ -11,6 +11,7 @@ pub fn beam_of(lines: Str) -> Beam {
 
 pub type Small = Int where -4 <= it <= 4
 pub type Positive = Int where 1 <= it <= 4
+pub type Exponent = Int where -9 <= it <= 9
 pub type Holder = nothing | pin | roller | fixed | spring(Positive)
 
 // A place on a generated beam. The last three fields describe the span to its right.
@@ -38,9 +39,11 @@ pub fn Plan.couple_at(self, i: Int) -> Int {
   if @has_hinge(i) { 0 } else { @stations[i].couple }
 }
 
-pub fn Plan.text(self) -> Text {
+// Every load is multiplied by 10^`exponent`.
+pub fn Plan.text(self, exponent: Exponent = 0) -> Text {
+  scale = if exponent == 0 { "" } else { "e{exponent}" }
   length = "{@thirds_at(@last)}/3"
-  var lines: List<Text> = ["length {length}", "spread {@overall} from 0 to {length}"]
+  var lines: List<Text> = ["length {length}", "spread {@overall}{scale} from 0 to {length}"]
   for i, station in @stations[..@last + 1] {
     x = "{@thirds_at(i)}/3"
     match station.holder {
@@ -50,12 +53,12 @@ pub fn Plan.text(self) -> Text {
     }
 
     if @has_hinge(i) { lines.push("hinge at {x}") }
-    if station.point != 0 { lines.push("point {station.point} at {x}") }
-    if @couple_at(i) != 0 { lines.push("couple {station.couple} at {x}") }
+    if station.point != 0 { lines.push("point {station.point}{scale} at {x}") }
+    if @couple_at(i) != 0 { lines.push("couple {station.couple}{scale} at {x}") }
     if i < @last {
       span = "from {x} to {@thirds_at(i + 1)}/3"
       lines.push("stiffness {station.stiffness} {span}")
-      lines.push("spread {station.spread.0} to {station.spread.1} {span}")
+      lines.push("spread {station.spread.0}{scale} to {station.spread.1}{scale} {span}")
     }
   }
 
