@@ -1,5 +1,8 @@
+import ./beam { Beam }
+import ./peak_model { Number, Spot, is_close }
 import ./ratio { fraction, whole }
-import ./samples { Plan, beam_of }
+import ./reading { ten_to }
+import ./samples { Pairing, Plan, beam_of }
 import ./solution
 
 fn moments(lines: Str) -> Peaks {
@@ -93,4 +96,93 @@ test "a peak is reached where it's said to be, and nowhere else ties or beats it
   found = find(curve)
   check_peak(curve, found.positive)
   check_peak(curve.map(each => Segment { ..each, formula: each.formula.neg() }), found.negative)
+}
+
+fn is_same_number(found: Real, expected: Number) -> Bool {
+  match (found, expected) {
+    (:exact(number), :exactly(value)) => number == value
+    (:irrational(range), :near(value)) => {
+      narrow = found.bounds(value.mul(ten_to(-100)))
+      range.low.is_below(value) and value.is_below(range.high) and is_close(narrow.low, value)
+    }
+    else => false
+  }
+}
+
+fn is_same_place(found: Place, expected: Spot) -> Bool {
+  match (found, expected) {
+    (:at(x), :at(number)) => is_same_number(x, number)
+    (:just_left(x), :just_left(y)) | (:just_right(x), :just_right(y)) => x == y
+    (:along(stretch), :along(other)) => stretch == other
+    else => false
+  }
+}
+
+fn check_with_model(curve: [Segment]) {
+  found = find(curve)
+  for (side, expected) in [
+    (found.positive, peak_model.top(curve)),
+    (found.negative, peak_model.bottom(curve)),
+  ] {
+    expect (side is none) == (expected is none)
+    (some(highest), some(top)) = (side, expected) else continue
+    expect is_same_number(highest.size, top.size)
+    expect highest.places.size == top.spots.size
+    for i, place in highest.places { expect is_same_place(place, top.spots[i]) }
+  }
+}
+
+type Curve = shear | moment | sag
+
+fn check_beam_with_model(subject: Beam, which: Curve) {
+  solved = solution.solve(subject) catch _ { return }
+  check_with_model(solved.answer.curve(piece => [piece.shear, piece.moment, piece.sag][Int(which)]))
+}
+
+test "a beam's peaks, and all their places, are the model's" (plan: Plan, which: Curve) {
+  check_beam_with_model(beam_of(plan.text()), which)
+}
+
+test "twin peaks are both named, unless one is a hair lower" (
+  plan: Plan,
+  pairing: Pairing,
+  which: Curve,
+) {
+  check_beam_with_model(plan.paired(pairing), which)
+}
+
+// Shapes for t from 0 to 2, with the constant first. All but the last are highest at exactly 4.
+const shapes: List<List<Int>> = [
+  [4],                  // all along
+  [0, 2],               // at the right end
+  [4, -4],              // at the left end
+  [4, -8, 4],           // at both ends
+  [3, 4, -6, 4, -1],    // at 1, where it's very flat
+  [0, 0, 4, 0, -1],     // at sqrt(2)
+  [0, 16, -20, 8, -1],  // at 2 - sqrt(2)
+  [3, 8, -20, 16, -4],  // at two irrational places
+  [-4, 12, -6, 1],      // at the right end, where it's level
+  [0, 4, 0, -1],        // lower, at an irrational place and with an irrational value
+]
+
+type Shape = Int where 0 <= it <= 9
+
+fn curve_of(chosen: [Shape]) -> List<Segment> {
+  List.filled_by(chosen.size, i => {
+    start = whole(2 * i)
+    var formula = poly.zero()
+    for power, coefficient in shapes[chosen[i]] {
+      formula = formula.add(poly.shifted_power(start, power).scaled(whole(coefficient)))
+    }
+
+    Segment { stretch: Stretch { start, end: whole(2 * i + 2) }, formula }
+  })
+}
+
+test "each kind of tie is named beside each other kind" {
+  check_with_model(curve_of([each(0..10), each(0..10)]))
+}
+
+test "a longer run of ties is named in full" (chosen: [Shape; 5]) {
+  check_with_model(curve_of(chosen))
 }

@@ -1,6 +1,7 @@
 // Beams for the tests of several modules.
-import ./beam { Beam }
+import ./beam { Beam, Lump, Section, Spread, Stretch, Support }
 import ./beam_file
+import ./ratio { Ratio }
 
 // Reads a beam from lines that are separated by semicolons. Its stiffness is 1 unless they give
 // one.
@@ -63,4 +64,52 @@ pub fn Plan.text(self, exponent: Exponent = 0) -> Text {
   }
 
   lines.join("\n")
+}
+
+// A beam drawn at random hardly ever has two peaks that tie. One that's made of two halves does.
+pub type Pairing =
+  | mirrored  // each peak has a twin
+  | opposed   // the mirror image is loaded the other way, so sagging ties with hogging
+  | nudged    // mirrored but for one tiny load, so the twins differ by a hair
+
+// The plan's beam, joined at its right end to its mirror image.
+pub fn Plan.paired(self, pairing: Pairing) -> Beam {
+  half = beam_of(@text())
+  length = half.length.add(half.length)
+  sign = ratio.whole(if pairing is :opposed { -1 } else { 1 })
+  var whole = Beam { ..half, length }
+  for section in reverse half.sections {
+    whole.sections.push(Section { ..section, stretch: mirror(section.stretch, length) })
+  }
+
+  for support in reverse half.supports {
+    if support.at != half.length {
+      whole.supports.push(Support { ..support, at: length.sub(support.at) })
+    }
+  }
+
+  for hinge in reverse half.hinges { whole.hinges.push(length.sub(hinge)) }
+  for load in half.loads {
+    whole.loads.push(match load {
+      :point(point) => :point(Lump { size: point.size.mul(sign), at: length.sub(point.at) })
+      :couple(couple) =>
+        :couple(Lump { size: couple.size.mul(sign).neg(), at: length.sub(couple.at) })
+      :spread(spread) => :spread(Spread {
+        stretch: mirror(spread.stretch, length),
+        first: spread.last.mul(sign),
+        last: spread.first.mul(sign),
+      })
+    })
+  }
+
+  if pairing is :nudged {
+    tiny = ratio.fraction(1, 1 << 40).mul(ratio.fraction(1, 1 << 40))
+    whole.loads.push(:point(Lump { size: tiny, at: ratio.fraction(1, 6) }))
+  }
+
+  whole
+}
+
+fn mirror(stretch: Stretch, length: Ratio) -> Stretch {
+  Stretch { start: length.sub(stretch.end), end: length.sub(stretch.start) }
 }
