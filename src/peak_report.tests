@@ -1,4 +1,8 @@
-import ./samples { beam_of }
+import ./peak_model { Number, Spot, Top, is_close }
+import ./ratio { Ratio }
+import ./reading { Reader, section }
+import ./report
+import ./samples { Exponent, Pairing, Plan, beam_of }
 import ./solution
 
 fn written(lines: Str) -> Text {
@@ -47,3 +51,91 @@ expect greatest("length 4; pin at 0; pin at 4; couple 8 at 3") == "hogging 6 jus
 
 expect greatest("length 4; fixed at 0; fixed at 4; point 2 at 2")
   == "sagging 1 at x = 2 hogging 1 at x = 0 and at x = 4"
+
+// A fraction has to be printed exactly, and an irrational number as a range that holds it.
+fn check_size(edit text: Reader, expected: Number, unit_text: Str) {
+  match expected {
+    :exactly(value) => expect text.size(unit_text) == value
+    :near(value) => {
+      text.range_around(value)
+      text.says(unit_text)
+    }
+  }
+}
+
+fn check_spot(edit text: Reader, expected: Spot) {
+  match expected {
+    :at(x) => {
+      text.says(if x is :exactly(_) { "at x =" } else { "at x" })
+      check_size(edit text, x, "")
+    }
+    :just_left(x) | :just_right(x) => {
+      text.says(if expected is :just_left(_) { "just left of x =" } else { "just right of x =" })
+      expect text.number() == x
+    }
+    :along(stretch) => {
+      text.says("all the way")
+      expect text.stretch() == stretch
+    }
+  }
+}
+
+fn check_peak(edit text: Reader, name: Str, expected: Top?, unit_text: Str) {
+  text.says(name)
+  top = expected else return text.says("none")
+  check_size(edit text, top.size, unit_text)
+  for i, spot in top.spots {
+    if i > 0 { text.says("and") }
+    check_spot(edit text, spot)
+  }
+}
+
+fn height(top: Top?) -> Ratio {
+  if top is some(found) { found.size.value() } else { ratio.zero() }
+}
+
+// Reads the last two sections of the whole report, and compares every word with the model.
+fn check_report(subject: Beam) {
+  solved = solution.solve(subject) catch _ { return }
+  printed = report.write(solved)
+  (force, moment, length) = if subject.units is none { ("", "", "") } else { ("kN", "kN m", "m") }
+  shears = solved.answer.curve(piece => piece.shear)
+  moments = solved.answer.curve(piece => piece.moment)
+  sags = solved.answer.curve(piece => piece.sag)
+  (sagging, hogging) = (peak_model.top(moments), peak_model.bottom(moments))
+  var text = Reader(section(printed, "Peaks"))
+  check_peak(edit text, "positive shear", peak_model.top(shears), force)
+  check_peak(edit text, "negative shear", peak_model.bottom(shears), force)
+  check_peak(edit text, "sagging moment", sagging, moment)
+  check_peak(edit text, "hogging moment", hogging, moment)
+  check_peak(edit text, "sag", peak_model.top(sags), length)
+  check_peak(edit text, "lift", peak_model.bottom(sags), length)
+  text.says("A number that's given as a range is irrational, and is sure to lie within it.")
+  expect text.is_done()
+
+  text = Reader(section(printed, "Where bending is greatest"))
+  most = ratio.higher(height(sagging), height(hogging))
+  if most.is_zero() { text.says("The beam doesn't bend.") }
+  for (name, top) in [("sagging", sagging), ("hogging", hogging)] {
+    if top is not none and is_close(height(top), most) { check_peak(edit text, name, top, moment) }
+  }
+
+  expect text.is_done()
+}
+
+test "the printed peaks are the model's, however large or small" (plan: Plan, exponent: Exponent) {
+  check_report(beam_of("units kN m; {plan.text(exponent)}"))
+}
+
+test "the printed peaks name every tie" (plan: Plan, pairing: Pairing) {
+  check_report(plan.paired(pairing))
+}
+
+test "sagging and hogging can tie at irrational places" {
+  lines = "length 2; pin at 0; pin at 2; spread -1 to 1 from 0 to 2"
+  expect greatest(lines)
+    == "sagging between 0.0641500 and 0.0641501 "
+      + "at x between 1.577350 and 1.577351 "
+      + "hogging between 0.0641500 and 0.0641501 at x between 0.422649 and 0.422650"
+  check_report(beam_of(lines))
+}

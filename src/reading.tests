@@ -108,6 +108,18 @@ pub fn Reader.size(edit self, unit: Str) -> Ratio {
   size
 }
 
+// Reads a range, whose ends have to be the two neighboring decimals on either side of `value`.
+pub fn Reader.range_around(edit self, value: Ratio) {
+  @says("between")
+  low = @word()
+  @says("and")
+  high = @word()
+  places = places_for(value)
+  expect places_in(low) == places and places_in(high) == places
+  expect decimal(low).is_below(value) and value.is_below(decimal(high))
+  expect decimal(high).sub(decimal(low)) == ten_to(-places)
+}
+
 // Gives a size the sign of the word after it. A size of 0 has no such word.
 pub fn Reader.directed(edit self, size: Ratio, positive: Str, negative: Str) -> Ratio {
   if size.is_zero() or @skips(positive) { return size }
