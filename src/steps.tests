@@ -4,6 +4,7 @@ import ./ratio { whole }
 import ./reading { Reader, exact_number, section }
 import ./samples { Plan, beam_of }
 import ./solution
+import ./beam { Beam }
 
 fn printed(solved: Solution) -> Text {
   var out = Page()
@@ -165,4 +166,137 @@ test "the printed brackets and the printed pieces both give the answer's curves"
         == plain(piece.moment.scaled(scale))
     }
   }
+}
+
+// Why a condition holds, and what the formulas of step 2 make of it.
+fn condition(text: Str, why: Str, label: Str, place: Str, x: Ratio) -> (Text, Algebra) {
+  ("{why}, so {label} = 0 {place} x = {exact(x)}.", algebra(integral(text, label), x).at(x))
+}
+
+fn conditions_for(subject: Beam, text: Str) -> List<(Text, Algebra)> {
+  var all: List<(Text, Algebra)> = [
+    condition(text, "The forces balance", "shear", "just past", subject.length),
+    condition(text, "The turning effects balance", "moment", "just past", subject.length),
+  ]
+  for i, hinge in subject.hinges {
+    all.push(condition(text, "Hinge {i + 1} turns freely", "moment", "at", hinge))
+  }
+
+  for i, support in subject.supports {
+    (called, x) = (letter(i), support.at)
+    var no_sag = condition(text, "Support {called} doesn't give", "EI sag", "at", x)
+    if support.kind is :spring(rate) {
+      no_sag.0 =
+        "Spring {called} gives, so EI sag - EI R_{called} / {exact(rate)} = 0 at x = {exact(x)}."
+      no_sag.1.add("R_{called}", poly.constant(subject.sections[0].stiffness.div(rate).neg()))
+    }
+
+    all.push(no_sag)
+    if support.kind is :fixed {
+      all.push(condition(text, "Support {called} doesn't turn", "EI slope", "at", x))
+    }
+  }
+
+  all
+}
+
+// Reads an expression that's said to equal 0.
+fn equation(edit text: Reader) -> Algebra {
+  var expression = ""
+  while not text.skips("=") { expression.add(" {text.word()}") }
+  text.says("0")
+  algebra(expression)
+}
+
+test "each condition is what step 2's formula gives, where its sentence says" (plan: Plan) {
+  solved = solution.solve(beam_of(plan.text())) catch _ { return }
+  text = printed(solved)
+  var step = Reader(section(text, "Step 3"))
+  for i, (sentence, expected) in conditions_for(solved.beam, text) {
+    step.says("{sentence} ({i + 1})")
+    expect equation(edit step) == expected
+  }
+
+  expect step.is_done()
+}
+
+// Carries out step 4 on the conditions, and returns the value that it finds for each unknown.
+fn follow_substitutions(conditions: [Algebra], lines: [Text]) -> Map<Text, Algebra> {
+  var waiting = Map<Text, (Algebra, Bool)>(), found = Map<Text, Algebra>(), next = 0
+  for i, sum in conditions { waiting["({i + 1})"] = (sum, false) }
+  while not waiting.is_empty() {
+    var line = Reader([lines[next]])
+    next += 1
+    (sum, has_changed) = waiting.swap_remove(line.word()) else panic("it's used only once")
+    line.says(if has_changed { "becomes" } else { "says" })
+    expect equation(edit line) == sum and line.is_done()
+    expect waiting.all((_, other) => other.0.unknown_count() >= sum.unknown_count())
+
+    // A line such as "C2 = 0" needs no rearranging.
+    var unknown = sum.parts.keys()[0], formula = Algebra {}
+    if lines.get(next) is some(after) and after.starts_with("so ") {
+      (left, some(right)) = after.trim_prefix("so ").cut('=') else panic("it's an equation")
+      unknown = left.trim()
+      formula = algebra(right)
+      next += 1
+    }
+
+    rearranged = Map.of_pairs([(unknown, formula)])
+    expect not formula.parts.has(unknown) and sum.given(rearranged) == Algebra {}
+    for number in waiting.keys() {
+      other = waiting[number].0
+      if other.parts.has(unknown) { waiting[number] = (other.given(rearranged), true) }
+    }
+
+    found[unknown] = formula
+  }
+
+  // Working back up only ever uses values that are known by then.
+  for line in lines[next..] {
+    [unknown, formula, value] = line.split_text(" = ").list() else panic("it has three sides")
+    expect algebra(formula) == found[unknown] and algebra(formula).given(found) == algebra(value)
+    found[unknown] = algebra(value)
+  }
+
+  found
+}
+
+// What each unknown is said to stand for, and how large that is in the answer.
+fn meanings_for(solved: Solution) -> List<(Text, Text, Ratio)> {
+  (subject, pieces) = (solved.beam, solved.answer.pieces)
+  stiffness = subject.sections[0].stiffness
+  var all = List<(Text, Text, Ratio)>()
+  for i, reaction in solved.answer.reactions {
+    all.push(("R_{letter(i)}", "the upward force from support {letter(i)}", reaction.force))
+    if subject.supports[i].kind is :fixed {
+      all.push(("M_{letter(i)}", "the clockwise moment from support {letter(i)}", reaction.moment))
+    }
+  }
+
+  for i, hinge in subject.hinges {
+    after = pieces.find_where(piece => piece.stretch.start == hinge) else panic("it starts one")
+    jump = pieces[after].slope.sub(pieces[after - 1].slope).at(hinge)
+    all.push(("H{i + 1}", "EI times the jump in slope at hinge {i + 1}", jump.mul(stiffness)))
+  }
+
+  for (unknown, what, curve) in [("C1", "slope", pieces[0].slope), ("C2", "sag", pieces[0].sag)] {
+    meaning = "a constant of integration: EI times the {what} at x = 0"
+    all.push((unknown, meaning, curve.at(whole(0)).mul(stiffness)))
+  }
+
+  all
+}
+
+test "each substitution follows from those before it, and they end at the answer" (plan: Plan) {
+  solved = solution.solve(beam_of(plan.text())) catch _ { return }
+  text = printed(solved)
+  conditions = conditions_for(solved.beam, text).map(each => each.1)
+  found = follow_substitutions(conditions, formulas(section(text, "Step 4")))
+  var names = Reader(section(text, "Step 1"))
+  for (unknown, meaning, value) in meanings_for(solved) {
+    names.says("{unknown} {meaning}")
+    expect found[unknown] == plain(poly.constant(value))
+  }
+
+  expect names.is_done()
 }
