@@ -18,6 +18,11 @@ pub spec fn in_order(low: Ratio, high: Ratio) -> Bool {
   low.top() * high.bottom() <= high.top() * low.bottom()
 }
 
+// How far `high` is above `low`, times both of their bottoms.
+pub spec fn gap(low: Ratio, high: Ratio) -> Int {
+  high.top() * low.bottom() - low.top() * high.bottom()
+}
+
 pub proof fn order_is_transitive(a: Ratio, b: Ratio, c: Ratio) {
   require in_order(a, b), in_order(b, c)
   claim in_order(a, c)
@@ -124,6 +129,13 @@ pub fn Ratio.is_below(self, other: Ratio) -> Bool {
   @numerator.mul(other.denominator).compare(other.numerator.mul(@denominator)) < 0
 }
 
+// The same as `==`, for code that's proved. That fractions are in lowest terms is only tested.
+pub fn Ratio.equals(self, other: Ratio) -> Bool {
+  claim result == (gap(self, other) == 0)
+
+  @numerator.mul(other.denominator).compare(other.numerator.mul(@denominator)) == 0
+}
+
 pub fn Ratio.is_at_most(self, other: Ratio) -> Bool { not other.is_below(self) }
 
 pub fn Ratio.midway_to(self, other: Ratio) -> Ratio { @add(other).div(whole(2)) }
@@ -179,3 +191,5 @@ pub proof fn sum_of_fraction(total: Ratio, a: Ratio, top: Int, bottom: Int, b: R
   require total.is_fraction(a.top() * b.bottom() + b.top() * a.bottom(), a.bottom() * b.bottom())
   claim total.is_fraction(top * b.bottom() + b.top() * bottom, bottom * b.bottom())
 }
+
+pub proof fn product_is_zero(a: Int, b: Int) { claim (a * b == 0) == (a == 0 or b == 0) }

@@ -21,7 +21,12 @@ pub type Solution {
 pub data CouldSwing { parts: List<Stretch> }
 
 pub fn solve(subject: Beam) -> Solution {
-  parts = stability.loose_parts(subject)
+  // A beam is refused if any part of it could swing, and only then.
+  claim fails == any part in 0..=subject.hinges.size {
+    stability.can_swing(stability.joints_of(subject), subject.supports, part)
+  }
+
+  parts = stability.loose_parts(stability.joints_of(subject), subject.supports)
   if not parts.is_empty() { fail CouldSwing { parts } }
   working = macaulay.work_out(subject)
   equations = working.conditions.map(condition => condition.equation)

@@ -3,7 +3,8 @@ import ./samples { Positive, beam_of }
 import ./solution { CouldSwing }
 
 fn loose(lines: Str) -> Text {
-  parts = loose_parts(beam_of("length 10; {lines}"))
+  subject = beam_of("length 10; {lines}")
+  parts = loose_parts(joints_of(subject), subject.supports)
   parts.map(part => "{part.start.numerator}-{part.end.numerator}").join(" ")
 }
 
