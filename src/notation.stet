@@ -1,10 +1,57 @@
 // Numbers as people write and read them.
+part proofs/notation
+
 import big { Integer, Nat }
 import system
 import ./ratio { Ratio }
 
 // A rounded number has at least this many decimal places, and this many significant digits.
 const digits = 6
+
+pub spec fn is_digits(text: [u8]) -> Bool {
+  text.size > 0 and every c in text { '0' <= c <= '9' }
+}
+
+// Whether the text is a decimal with so many places, which reads as `units` without its point.
+pub spec fn is_decimal(text: [u8], units: Int, places: Int) -> Bool {
+  if units >= 0 { return is_unsigned(text, units, places) }
+  text.size > 0 and text[0] == '-' and is_unsigned(text[1..], -units, places)
+}
+
+pub spec fn is_unsigned(text: [u8], units: Int, places: Int) -> Bool {
+  if places == 0 {
+    return is_digits(text) and value_of_digits(text, 10) == units
+  }
+
+  point = text.size - places - 1
+  places > 0
+    and point > 0
+    and text[point] == '.'
+    and is_digits(text[..point] + text[point + 1..])
+    and value_of_digits(text[..point] + text[point + 1..], 10) == units
+}
+
+// The number `units / 10^places`.
+pub spec data Digits { units: Int, places: Int }
+
+// Whether the text is this very number, as a fraction or as a decimal.
+pub spec fn is_exactly(text: [u8], number: Ratio) -> Bool {
+  text == signed_decimal(number.top()) + "/" + signed_decimal(number.bottom()) or any read: Digits {
+    is_decimal(text, read.units, read.places)
+      and number.is_fraction(read.units, big.power(10, read.places))
+  }
+}
+
+// Whether the text has at least six decimal places, and is within half of the last one.
+pub spec fn is_about(text: [u8], number: Ratio) -> Bool {
+  any read: Digits {
+    is_decimal(text, read.units, read.places)
+      and read.places >= 6
+      and (2 * read.units - 1) * number.bottom()
+        <= 2 * number.top() * big.power(10, read.places)
+        <= (2 * read.units + 1) * number.bottom()
+  }
+}
 
 // Reads a decimal such as -2.5 or 2.1e8, or a fraction such as 10/3.
 pub fn read(word: Str) -> Ratio? {
@@ -36,14 +83,24 @@ fn read_decimal(word: Str) -> Ratio? {
 }
 
 pub fn power_of_ten(exponent: Int) -> Ratio {
+  claim if exponent >= 0 {
+    result.top() == big.power(10, exponent) and result.bottom() == 1
+  }
+
   power = ratio.from_integer(Integer.from_int(10).pow(exponent.abs()))
   if exponent < 0 { ratio.one().div(power) } else { power }
 }
 
 // Writes a decimal if one is exact, and otherwise a fraction.
 pub fn exact(number: Ratio) -> Text {
-  places = places_to_end(number) else return "{number.numerator}/{number.denominator}"
-  fixed(number.floor_at(places), places)
+  claim is_exactly(result, number)
+
+  places =
+    places_to_end(number) else return "{number.numerator.decimal()}/{number.denominator.decimal()}"
+  units = number.floor_at(places)
+  text = fixed(units, places)
+  proof ends_exactly(text, number, Digits { units: units.value(), places })
+  text
 }
 
 // The same, but with a fraction in parentheses, to stand before whatever it multiplies.
@@ -54,9 +111,24 @@ pub fn factor(number: Ratio) -> Text {
 
 // The nearest short decimal, or none if `exact` already writes a decimal that's as short.
 pub fn about(number: Ratio) -> Text? {
+  claim if result is some(text) { is_about(text, number) }
+
   places = places_to_show(number)
   if places_to_end(number) is some(needed) and needed <= places { return none }
-  fixed(number.mul(power_of_ten(places)).add(ratio.fraction(1, 2)).floor(), places)
+  shifted = number.mul(power_of_ten(places))
+  half = ratio.fraction(1, 2)
+  raised = shifted.add(half)
+  units = raised.floor()
+  text = fixed(units, places)
+  proof rounds_to_nearest(
+    text,
+    number,
+    Digits { units: units.value(), places },
+    shifted,
+    half,
+    raised,
+  )
+  text
 }
 
 // How many decimal places a rounded form of this number gets.
@@ -72,22 +144,57 @@ pub fn places_to_show(number: Ratio) -> Size {
 
 // How many places the number's decimal has, or none if it never ends.
 fn places_to_end(number: Ratio) -> Size? {
+  claim if result is some(places) { big.power(10, places) % number.bottom() == 0 }
+
   var rest = number.denominator.magnitude, places: Size = 0
+  spec var spare = 1
   loop {
-    if rest == Nat.from_u64(1) { return places }
-    common = rest.gcd(Nat.from_u64(10))
-    if common == Nat.from_u64(1) { return none }
-    rest = (rest.div_rem(common) else panic("a divisor of ten isn't 0")).quotient
+    invariant big.power(10, places) * rest.value() == spare * number.bottom()
+
+    if rest.to_u64() == 1 { return places }
+    common = common_with_ten(rest)
+    if common == 1 { return none }
+    rest = divided(rest, common).quotient
+    spec spare *= 10 / Int(common)
     places += 1
   }
 }
 
+// The library's gcd isn't proved, so this goes by the last digit.
+fn common_with_ten(n: Nat) -> u64 {
+  claim result is 1 | 2 | 5 | 10 and n.value() % Int(result) == 0
+
+  match divided(n, 10).remainder.to_u64() else panic("it's one digit") {
+    0 => 10
+    5 => 5
+    2 | 4 | 6 | 8 => 2
+    else => 1
+  }
+}
+
+fn divided(n: Nat, divisor: u64) -> big.NatDivision {
+  n.div_rem(Nat.from_u64(divisor)) else panic("a divisor of ten isn't 0")
+}
+
 // Writes `units / 10^places`.
 pub fn fixed(units: Integer, places: Size) -> Text {
-  if places == 0 { return units.decimal() }
-  padded = units.magnitude.decimal().pad_start(places + 1, '0')
+  claim is_decimal(result, units.value(), places)
+
+  size = unsigned(units.magnitude, places)
+  if units.negative { "-{size}" } else { size }
+}
+
+fn unsigned(units: Nat, places: Size) -> Text {
+  claim is_unsigned(result, units.value(), places)
+
+  padded = units.decimal().pad_start(places + 1, '0')
+  proof zeros_add_nothing(units.value(), places + 1 - decimal(units.value()).char_count())
+  prove is_digits(padded) and value_of_digits(padded, 10) == units.value()
+  if places == 0 { return padded }
   point = padded.size - places
-  "{if units.negative { "-" } else { "" }}{padded[..point]}.{padded[point..]}"
+  text = "{padded[..point]}.{padded[point..]}"
+  prove text.bytes[..point] + text.bytes[point + 1..] == padded.bytes
+  text
 }
 
 // Writes a sum such as `3 x - 2`. Each part is a coefficient and what it multiplies, which is

@@ -193,3 +193,8 @@ pub proof fn sum_of_fraction(total: Ratio, a: Ratio, top: Int, bottom: Int, b: R
 }
 
 pub proof fn product_is_zero(a: Int, b: Int) { claim (a * b == 0) == (a == 0 or b == 0) }
+
+pub proof fn same_fraction(number: Ratio, top: Int, bottom: Int, new_top: Int, new_bottom: Int) {
+  require number.is_fraction(top, bottom), bottom > 0, top * new_bottom == new_top * bottom
+  claim number.is_fraction(new_top, new_bottom)
+}
