@@ -1,8 +1,9 @@
 // Finds how high a piecewise curve goes, and every place where it gets there.
 import ./beam { Stretch }
+import ./bounds { Bounds }
 import ./poly { Poly }
 import ./ratio { Ratio }
-import ./real { Bounds, Real }
+import ./real { Real }
 
 // One stretch of a curve. A curve is a list of these, from left to right with no gaps.
 pub data Segment { stretch: Stretch, formula: Poly }
@@ -53,8 +54,7 @@ fn Segment.candidate(self, place: Place, x: Real) -> Candidate {
 }
 
 fn Candidate.upside_down(self) -> Candidate {
-  value = Bounds { low: @value.high.neg(), high: @value.low.neg() }
-  Candidate { place: @place, x: @x, formula: @formula.neg(), value }
+  Candidate { place: @place, x: @x, formula: @formula.neg(), value: @value.neg() }
 }
 
 fn highest(found: [Candidate], whole: Stretch) -> Peak? {

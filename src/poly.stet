@@ -1,4 +1,5 @@
 // Polynomials in x, with exact coefficients.
+import ./fractions { Fraction }
 import ./notation
 import ./ratio { Ratio }
 
@@ -42,6 +43,10 @@ pub spec fn value_bottom(coefficients: [Ratio], x: Ratio) -> Int {
 
   first = coefficients.first() else return 1
   first.bottom() * x.bottom() * value_bottom(coefficients[1..], x)
+}
+
+pub spec fn value_of(coefficients: [Ratio], x: Ratio) -> Fraction {
+  Fraction { top: value_top(coefficients, x), bottom: value_bottom(coefficients, x) }
 }
 
 pub fn Poly.at(self, x: Ratio) -> Ratio {

@@ -1,13 +1,12 @@
 // Numbers that may be irrational, such as where a peak is and how high it goes. They're compared
 // exactly, so two peaks tie only if they really are equal.
+import ./bounds { Bounds }
 import ./crossing { Crossing }
 import ./poly { Poly }
 import ./ratio { Ratio }
 
 // An irrational number is the only root of its curve in its range, and isn't a repeated one.
 pub type Real = exact(Ratio) | irrational(Crossing)
-
-pub data Bounds { low: Ratio, high: Ratio }
 
 // Bounds on the number that are no more than `width` apart.
 pub fn Real.bounds(self, width: Ratio) -> Bounds {
@@ -90,25 +89,6 @@ fn sign_changes(chain: [Poly], x: Ratio) -> Int {
   }
 
   changes
-}
-
-// Bounds on all of the curve's values for an x within these bounds.
-pub fn Bounds.through(self, curve: Poly) -> Bounds {
-  var value = Bounds { low: ratio.zero(), high: ratio.zero() }
-  for coefficient in reverse curve.coefficients {
-    products = ratio.sorted_distinct([
-      value.low.mul(@low),
-      value.low.mul(@high),
-      value.high.mul(@low),
-      value.high.mul(@high),
-    ])
-    value = Bounds {
-      low: products[0].add(coefficient),
-      high: products[products.size - 1].add(coefficient),
-    }
-  }
-
-  value
 }
 
 // The curve's value at x, which may be a fraction even if x isn't.
