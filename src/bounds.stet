@@ -7,7 +7,22 @@ pub data Bounds { low: Ratio, high: Ratio }
 
 pub spec fn Bounds.has(self, number: Fraction) -> Bool { is_between(of(@low), number, of(@high)) }
 
-pub fn Bounds.neg(self) -> Bounds { Bounds { low: @high.neg(), high: @low.neg() } }
+pub fn Bounds.neg(self) -> Bounds {
+  claim every number: Fraction { @has(number) == result.has(number.neg()) }
+
+  Bounds { low: @high.neg(), high: @low.neg() }
+}
+
+// Bounds on the number's size, or none if its sign isn't settled.
+pub fn Bounds.abs(self) -> Bounds? {
+  claim if result is some(sizes) {
+    every number: Fraction {
+      if @has(number) { sizes.has(number.abs()) }
+    }
+  }
+
+  if @low.sign() > 0 { self } else if @high.sign() < 0 { @neg() } else { none }
+}
 
 // Bounds on all of the curve's values for an x within these bounds.
 pub fn Bounds.through(self, curve: Poly) -> Bounds {

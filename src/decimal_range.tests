@@ -15,3 +15,17 @@ expect square_root("2e-20", 1) == "between 0.000000000141421 and 0.0000000001414
 // These are nearer to 2 than a float could tell.
 expect square_root("3.999999999999999999999999999999", 1) == "between 1.999999 and 2.000000"
 expect square_root("4.000000000000000000000000000001", 1) == "between 2.000000 and 2.000001"
+
+// The size of `shift + scale * sqrt(2)`.
+fn size_of(shift: Str, scale: Int) -> Text {
+  root = Crossing(poly.of([whole(-2), whole(0), whole(1)]), whole(0), whole(2))
+  size_between(poly.of([notation.read(shift) else panic("it's a number"), whole(scale)]), root)
+}
+
+expect size_of("1", 1) == "between 2.414213 and 2.414214"
+expect size_of("1", -1) == "between 0.414213 and 0.414214"
+expect size_of("0", 1_000_000_000_000) == "between 1414213562373.095048 and 1414213562373.095049"
+
+// Nearly all of it cancels, so the first ranges don't even settle its sign.
+expect size_of("-1.4142135623730950488", 1)
+  == "between 0.00000000000000000000168872 and 0.00000000000000000000168873"

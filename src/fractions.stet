@@ -7,6 +7,12 @@ pub spec fn of(number: Ratio) -> Fraction {
   Fraction { top: number.top(), bottom: number.bottom() }
 }
 
+pub spec fn Fraction.neg(self) -> Fraction { Fraction { top: -@top, bottom: @bottom } }
+
+pub spec fn Fraction.abs(self) -> Fraction {
+  if @top < 0 { @neg() } else { self }
+}
+
 pub spec fn Fraction.plus(self, other: Fraction) -> Fraction {
   Fraction { top: @top * other.bottom + other.top * @bottom, bottom: @bottom * other.bottom }
 }
