@@ -1,11 +1,10 @@
 // Writes out the greatest bending, shear and sag, and where they are.
 import ./answer { Answer }
-import ./beam { Beam }
-import ./decimal_range
 import ./notation { exact }
 import ./page { Page }
-import ./peaks { Peak, Peaks, Place }
-import ./real { Real }
+import ./peaks { Peak, Peaks, Place, Segment }
+import ./solution { Solution }
+import ./turning
 import ./wording { unit }
 
 pub data AllPeaks { shear: Peaks, moment: Peaks, sag: Peaks }
@@ -18,24 +17,28 @@ pub fn find(found: Answer) -> AllPeaks {
   }
 }
 
-pub fn write(edit out: Page, subject: Beam, found: AllPeaks) {
+pub fn write(edit out: Page, solved: Solution, found: AllPeaks) {
+  subject = solved.beam
   (force, moment, length) = (unit(subject, :force), unit(subject, :moment), unit(subject, :length))
+  shears = solved.answer.curve(piece => piece.shear)
+  moments = solved.answer.curve(piece => piece.moment)
+  sags = solved.answer.curve(piece => piece.sag)
   out.heading("Peaks")
   out.table(
     [
-      rows("positive shear", found.shear.positive, force),
-      rows("negative shear", found.shear.negative, force),
-      rows("sagging moment", found.moment.positive, moment),
-      rows("hogging moment", found.moment.negative, moment),
-      rows("sag", found.sag.positive, length),
-      rows("lift", found.sag.negative, length),
+      rows("positive shear", shears, found.shear.positive, force),
+      rows("negative shear", shears, found.shear.negative, force),
+      rows("sagging moment", moments, found.moment.positive, moment),
+      rows("hogging moment", moments, found.moment.negative, moment),
+      rows("sag", sags, found.sag.positive, length),
+      rows("lift", sags, found.sag.negative, length),
     ].flat_map(each => each)
   )
   out.paragraph("A number that's given as a range is irrational, and is sure to lie within it.")
   out.heading("Where bending is greatest")
   greatest = greatest_bending(found.moment)
   if greatest.is_empty() { out.line("The beam doesn't bend.") }
-  out.table(greatest.flat_map(((name, peak)) => rows(name, peak, moment)))
+  out.table(greatest.flat_map(((name, peak)) => rows(name, moments, peak, moment)))
 }
 
 // Sagging, hogging, or both if they tie.
@@ -52,27 +55,26 @@ fn greatest_bending(moment: Peaks) -> List<(Text, Peak)> {
   }
 }
 
-fn rows(name: Str, found: Peak?, unit_text: Str) -> List<List<Text>> {
+fn rows(name: Str, curve: [Segment], found: Peak?, unit_text: Str) -> List<List<Text>> {
   peak = found else return [[name, "none"]]
-  var lines: List<List<Text>> = [[name, size_text(peak.size, unit_text)]]
+  var lines: List<List<Text>> = [[name, size_text(curve, peak, unit_text)]]
   for i, place in peak.places {
-    lines.push(["", "  {if i > 0 { "and " } else { "" }}{place_text(place)}"])
+    lines.push(["", "  {if i > 0 { "and " } else { "" }}{place_text(curve, place)}"])
   }
 
   lines
 }
 
-fn size_text(size: Real, unit_text: Str) -> Text {
-  match size {
-    :exact(number) => wording.worked(number, unit_text)
-    :irrational(root) => decimal_range.between(root) + unit_text
-  }
+fn size_text(curve: [Segment], peak: Peak, unit_text: Str) -> Text {
+  if peak.size is :exact(number) { return wording.worked(number, unit_text) }
+  :at(:irrational(x)) = peak.places[0] else panic("a curve's value at a fraction is a fraction")
+  turning.size(curve, x) + unit_text
 }
 
-fn place_text(place: Place) -> Text {
+fn place_text(curve: [Segment], place: Place) -> Text {
   match place {
     :at(:exact(x)) => "at x = {wording.worked(x, "")}"
-    :at(:irrational(x)) => "at x {decimal_range.between(x)}"
+    :at(:irrational(x)) => "at x {turning.place(curve, x)}"
     :just_left(x) => "just left of x = {exact(x)}"
     :just_right(x) => "just right of x = {exact(x)}"
     :along(stretch) => "all the way {wording.span(stretch)}"

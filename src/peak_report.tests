@@ -1,3 +1,4 @@
+import ./beam { Beam }
 import ./peak_model { Number, Spot, Top, is_close }
 import ./ratio { Ratio }
 import ./reading { Reader, section }
@@ -6,9 +7,9 @@ import ./samples { Exponent, Pairing, Plan, beam_of }
 import ./solution
 
 fn written(lines: Str) -> Text {
-  subject = beam_of(lines)
+  solved = solution.solve(beam_of(lines))
   var out = Page()
-  write(edit out, subject, find(solution.solve(subject).answer))
+  write(edit out, solved, find(solved.answer))
   out.text
 }
 

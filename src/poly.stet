@@ -7,6 +7,11 @@ import ./ratio { Ratio }
 pub type Poly { pub readonly coefficients: List<Ratio> }
 
 pub fn of(take coefficients: List<Ratio>) -> Poly {
+  claim result.coefficients.is_prefix_of(old coefficients)
+  claim every i in result.coefficients.size..(old coefficients).size {
+    (old coefficients)[i].top() == 0
+  }
+
   while coefficients.last() is some(last) and last.is_zero() { _ = coefficients.pop() }
   Poly { coefficients }
 }
@@ -90,7 +95,22 @@ pub fn Poly.mul(self, other: Poly) -> Poly {
   of(product)
 }
 
+// Whether each term c x^n of the other has become n c x^(n - 1) in this one.
+pub spec fn Poly.is_derivative_of(self, other: Poly) -> Bool {
+  @coefficients.size <= max(other.coefficients.size - 1, 0)
+    and every n in 1..other.coefficients.size {
+      term = other.coefficients[n]
+      if n <= @coefficients.size {
+        @coefficients[n - 1].is_fraction(n * term.top(), term.bottom())
+      } else {
+        term.top() == 0
+      }
+    }
+}
+
 pub fn Poly.derivative(self) -> Poly {
+  claim result.is_derivative_of(self)
+
   size = max(@degree(), 0)
   of(List.filled_by(size, power => @coefficients[power + 1].mul(ratio.whole(power + 1))))
 }

@@ -16,7 +16,7 @@ pub fn write(solved: Solution) -> Text {
   peaks = peak_report.find(solved.answer)
   diagrams.write(edit out, solved, peaks)
   write_forces(edit out, solved)
-  peak_report.write(edit out, solved.beam, peaks)
+  peak_report.write(edit out, solved, peaks)
   out.text
 }
 
