@@ -56,8 +56,24 @@ pub fn is_balanced(subject: Beam, found: Answer) -> Bool {
   sums.load_down == sums.support_up and sums.load_clockwise == sums.support_anticlockwise
 }
 
+// Whether the sag is 0 at each rigid support, on every piece that reaches it.
+pub spec fn stays_on_supports(subject: Beam, pieces: [Piece]) -> Bool {
+  every piece in pieces {
+    every support in subject.supports { stays_on(support, piece) }
+  }
+}
+
+pub spec fn stays_on(support: Support, piece: Piece) -> Bool {
+  support.kind is :spring(_)
+    or not ratio.in_order(piece.stretch.start, support.at)
+    or not ratio.in_order(support.at, piece.stretch.end)
+    or poly.value_top(piece.sag.coefficients, support.at) == 0
+}
+
 // The beam does what each support and hinge makes it do.
 pub fn obeys_supports(subject: Beam, found: Answer) -> Bool {
+  claim if result { stays_on_supports(subject, found.pieces) }
+
   if found.reactions.size != subject.supports.size { return false }
   for piece in found.pieces {
     for i, support in subject.supports {
@@ -75,6 +91,8 @@ pub fn obeys_supports(subject: Beam, found: Answer) -> Bool {
 }
 
 fn obeys(support: Support, reaction: Reaction, piece: Piece) -> Bool {
+  claim if result { stays_on(support, piece) }
+
   sag = piece.sag.at(support.at)
   match support.kind {
     :pin | :roller => sag.is_zero() and reaction.moment.is_zero()

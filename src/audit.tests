@@ -60,3 +60,60 @@ test "a kink with no hinge, a wrong stiffness and a missing piece are caught" {
   expect not curves_follow(plain, answer_for(held_by("fixed at 0; stiffness 2; pin at 10")))
   expect not curves_follow(plain, Answer { ..answer_for(plain), pieces: [] })
 }
+
+// A change to one curve of one piece breaks several rules at once. Each of these breaks just one.
+test "a fixed support that has sunk is caught" {
+  subject = held_by("fixed at 0")
+  var wrong = answer_for(subject)
+  for edit piece in wrong.pieces { piece.sag = piece.sag.add(poly.constant(one())) }
+  expect curves_follow(subject, wrong) and not obeys_supports(subject, wrong)
+}
+
+test "a spring or a pin that takes a moment is caught" {
+  var wrong = answer_for(busy())
+  wrong.reactions[each(1, 2)].moment = one()
+  expect not obeys_supports(busy(), wrong)
+}
+
+fn cantilever(lines: Str) -> Beam { beam_of("length 10; fixed at 0; {lines}") }
+
+test "a curve that goes on from another load's is caught, wherever the swap is" {
+  // Both loads weigh 10 and turn the wall by 50, so the curves start and end alike.
+  subject = cantilever("spread 1 from 0 to 10")
+  right = answer_for(subject).pieces[0]
+  var wrong = answer_for(subject)
+  edit piece = wrong.pieces[0]
+  load = poly.of([whole(2), ratio.fraction(-3, 5), ratio.fraction(3, 50)])
+  shear = integral(load.neg(), whole(10))
+  moment = integral(shear, whole(-50))
+  slope = integral(moment.neg(), whole(0))
+  piece = Piece { ..right, load, shear, moment, slope, sag: integral(slope, whole(0)) }
+  kept = each(0..=4)
+  if kept > 0 { piece.load = right.load }
+  if kept > 1 { piece.shear = right.shear }
+  if kept > 2 { piece.moment = right.moment }
+  if kept > 3 { piece.slope = right.slope }
+  expect piece.shear.at(whole(10)).is_zero() and piece.moment.at(whole(10)).is_zero()
+  expect is_balanced(subject, wrong) and obeys_supports(subject, wrong)
+  expect not curves_follow(subject, wrong)
+}
+
+fn integral(curve: Poly, constant: Ratio) -> Poly {
+  terms = curve.coefficients
+  poly.of([constant] + List.filled_by(terms.size, n => terms[n].div(whole(n + 1))))
+}
+
+test "a piece that runs past loads is caught, even if they balance one another" {
+  subject = cantilever("couple 1 at 2; couple -1 at 3")
+  wrong = answer_for(cantilever(""))
+  expect is_balanced(subject, wrong) and obeys_supports(subject, wrong)
+  expect not curves_follow(subject, wrong)
+}
+
+test "a missing support force is caught" {
+  subject = held_by("pin at 0; pin at 5; pin at 10")
+  var wrong = answer_for(subject)
+  _ = wrong.reactions.pop()
+  expect not is_balanced(subject, wrong) and not obeys_supports(subject, wrong)
+  expect not curves_follow(subject, wrong)
+}

@@ -18,6 +18,9 @@ pub type Solution {
   claim audit.obeys_supports(@beam, @answer)
   claim audit.curves_follow(@beam, @answer)
 
+  // Whatever those checks look at, the beam doesn't sag at a rigid support.
+  claim audit.stays_on_supports(@beam, @answer.pieces)
+
 pub data CouldSwing { parts: List<Stretch> }
 
 pub fn solve(subject: Beam) -> Solution {
