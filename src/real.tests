@@ -51,6 +51,13 @@ test "equal numbers from different curves tie, and a hair's difference doesn't" 
   expect doubled.compare(:exact(fraction(2_828_427_125, 1_000_000_000))) == -1
 }
 
+test "a value isn't mistaken for the one at another root, however close they are" {
+  side = each(1, -1)
+  hair = notation.power_of_ten(-30).mul(whole(side))
+  curve = poly.of([whole(0), hair, whole(1)])
+  expect value_at(curve, square_root(whole(2))).compare(:exact(whole(2))) == side
+}
+
 test "two roots of one curve differ, however close they are" {
   hair = notation.power_of_ten(-80)
   curve = poly.shifted_power(whole(1), 2).sub(poly.constant(hair.mul(whole(2))))

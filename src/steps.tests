@@ -1,10 +1,10 @@
 // Reads the printed working back as algebra, and follows it as an apprentice would.
+import ./beam { Beam }
 import ./poly { Poly }
 import ./ratio { whole }
 import ./reading { Reader, exact_number, section }
 import ./samples { Plan, beam_of }
 import ./solution
-import ./beam { Beam }
 
 fn printed(solved: Solution) -> Text {
   var out = Page()
@@ -218,6 +218,11 @@ test "each condition is what step 2's formula gives, where its sentence says" (p
   }
 
   expect step.is_done()
+}
+
+test "a spring's stiffness is in parentheses if it's a fraction, since it divides" {
+  solved = solution.solve(beam_of("length 1; fixed at 0; spring 10/3 at 1"))
+  expect printed(solved).contains("EI sag - EI R_B / (10/3) = 0 at x = 1.")
 }
 
 // Carries out step 4 on the conditions, and returns the value that it finds for each unknown.
