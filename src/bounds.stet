@@ -85,8 +85,6 @@ fn Bounds.mul(self, other: Bounds) -> Bounds {
       if @has(a) and other.has(b) { product.has(a.times(b)) }
     }
   } by {
-    prove first.has(b.times(of(@low))) and second.has(b.times(of(@high)))
-    prove product.has(b.times(of(@low))) and product.has(b.times(of(@high)))
     fractions.multiple_is_between(of(@low), a, of(@high), b, of(product.low), of(product.high))
   }
 

@@ -97,6 +97,7 @@ fn around(range: Bounds) -> Text? {
   prove every number: Fraction {
     if range.has(number) { holds(text, number) }
   } by {
+    // The lower decimal is below the range, and the higher one is above it.
     fractions.is_transitive(decimal_of(units.value(), places), of(range.low), number)
     fractions.is_transitive(number, of(range.high), decimal_of(units.value() + 1, places))
     reads_as(

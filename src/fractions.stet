@@ -36,8 +36,6 @@ pub proof fn is_transitive(a: Fraction, b: Fraction, c: Fraction) {
 pub proof fn adding_keeps_order(low: Fraction, high: Fraction, added: Fraction) {
   require at_most(low, high)
   claim at_most(low.plus(added), high.plus(added))
-
-  prove (high.top * low.bottom - low.top * high.bottom) * (added.bottom * added.bottom) >= 0
 }
 
 pub proof fn multiplying_keeps_or_turns_order(low: Fraction, high: Fraction, factor: Fraction) {
@@ -46,6 +44,8 @@ pub proof fn multiplying_keeps_or_turns_order(low: Fraction, high: Fraction, fac
   claim if factor.top <= 0 { at_most(high.times(factor), low.times(factor)) }
 
   rise = high.top * low.bottom - low.top * high.bottom
+
+  // The difference between the two takes the sign of the factor.
   prove if factor.top >= 0 { rise * (factor.top * factor.bottom) >= 0 }
   prove if factor.top <= 0 { rise * (factor.top * factor.bottom) <= 0 }
 }
@@ -67,5 +67,7 @@ pub proof fn multiple_is_between(
   multiplying_keeps_or_turns_order(number, high, factor)
   (under, over) = if factor.top >= 0 { (low, high) } else { (high, low) }
   is_transitive(least, under.times(factor), number.times(factor))
+
+  // And the same from above.
   is_transitive(number.times(factor), over.times(factor), most)
 }

@@ -189,11 +189,9 @@ fn unsigned(units: Nat, places: Size) -> Text {
 
   padded = units.decimal().pad_start(places + 1, '0')
   proof zeros_add_nothing(units.value(), places + 1 - decimal(units.value()).char_count())
-  prove is_digits(padded) and value_of_digits(padded, 10) == units.value()
   if places == 0 { return padded }
   point = padded.size - places
   text = "{padded[..point]}.{padded[point..]}"
-  prove text.bytes[..point] + text.bytes[point + 1..] == padded.bytes
   text
 }
 

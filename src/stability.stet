@@ -87,14 +87,6 @@ pub fn loose_parts(joints: [Ratio], supports: [Support]) -> List<Stretch> {
 
   var loose = List<Stretch>()
   for i, part in parts {
-    invariant every j in 0..i {
-      if moves[j] or moves[j + 1] { loose.has(parts[j]) }
-    }
-
-    invariant every each in loose {
-      any j in 0..i { each == parts[j] and (moves[j] or moves[j + 1]) }
-    }
-
     if moves[i] or moves[i + 1] { loose.push(part) }
   }
 

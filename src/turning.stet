@@ -79,5 +79,7 @@ proof fn stays_level(segment: Segment, root: Crossing, near: Crossing) {
   claim is_level_in(segment, near)
 
   ratio.order_is_transitive(segment.stretch.start, root.low, near.low)
+
+  // And the same at the far end.
   ratio.order_is_transitive(near.high, root.high, segment.stretch.end)
 }

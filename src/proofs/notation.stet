@@ -17,9 +17,7 @@ proof fn ends_exactly(text: [u8], number: Ratio, read: Digits) {
   claim is_exactly(text, number)
 
   times = big.power(10, read.places) / number.bottom()
-  prove big.power(10, read.places) == times * number.bottom()
   prove read.units == number.top() * times
-  prove number.is_fraction(read.units, big.power(10, read.places))
 }
 
 proof fn rounds_to_nearest(
@@ -41,6 +39,8 @@ proof fn rounds_to_nearest(
   claim is_about(text, number)
 
   top = number.top() * big.power(10, read.places)
+
+  // A half is added, and the sum is rounded down.
   ratio.sum_of_fraction(raised, half, 1, 2, shifted)
   ratio.same_fraction(
     raised,

@@ -46,6 +46,7 @@ proof fn at_an_end(x: Ratio, start: Ratio, end: Ratio, left: Drop, right: Drop) 
     gap(start, x) > 0 and (drop_at(x, start, end, left, right) == 0) == (right.top == 0)
   }
 
+  // The distances from x to the two ends add up to the part's length.
   prove gap(start, x) * end.bottom() + gap(x, end) * start.bottom() == gap(start, end) * x.bottom()
   prove gap(start, end) * x.bottom() > 0
 
@@ -53,11 +54,9 @@ proof fn at_an_end(x: Ratio, start: Ratio, end: Ratio, left: Drop, right: Drop) 
     prove gap(start, x) == 0
     prove gap(x, end) * start.bottom() > 0
     ratio.product_is_zero(left.top * right.bottom, gap(x, end) * start.bottom())
-    ratio.product_is_zero(left.top, right.bottom)
   }
 
   if gap(x, end) == 0 {
-    prove gap(start, x) * end.bottom() > 0
     ratio.product_is_zero(right.top * left.bottom, gap(start, x) * end.bottom())
     ratio.product_is_zero(right.top, left.bottom)
   }
@@ -209,11 +208,7 @@ proof fn next_drop_is_allowed(
   }
 
   right = next_drop(held, start, end, supports, left, moves)
-  prove (right.top != 0) == moves
-  if held is :firm {
-    prove every a in supports { allows(a, start, end, left, right) }
-    return
-  }
+  if held is :firm { return }
 
   if held is :pivot {
     first = supports.first_where(each => is_inside(each.at, start, end)) else return
@@ -227,6 +222,7 @@ proof fn next_drop_is_allowed(
     }
   }
 
+  // Any other support on the part is at an end, which doesn't move.
   prove every a in supports { allows(a, start, end, left, right) } by {
     at_an_end(a.at, start, end, left, right)
   }
@@ -323,7 +319,6 @@ proof fn possible_moves_swing(
 
   drop_is_allowed(part, joints, supports, propped, grips, moves)
   drop_is_allowed(part + 1, joints, supports, propped, grips, moves)
-  prove is_allowed(motion, joints, supports)
 }
 
 proof fn allowed_motion_is_possible(
@@ -341,19 +336,6 @@ proof fn allowed_motion_is_possible(
     suits(grips[i], joints[i], joints[i + 1], supports, drops[i].top != 0, drops[i + 1].top != 0)
   } by {
     allowed_part_suits(grips[i], joints[i], joints[i + 1], supports, drops[i], drops[i + 1])
-  }
-
-  prove every i in 0..joints.size { not (propped[i] and drops[i].top != 0) } by {
-    if i > 0 {
-      prove suits(
-        grips[i - 1],
-        joints[i - 1],
-        joints[i],
-        supports,
-        drops[i - 1].top != 0,
-        drops[i].top != 0,
-      )
-    }
   }
 }
 
