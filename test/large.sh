@@ -25,3 +25,19 @@ grep -q '^  KO at x = 300 .*(about 0.394338) up$' spans
 } | "$PROGRAM" | tail -n 2 > loads
 grep -q 'sagging  500500$' loads
 grep -q 'all the way from x = 1000 to 1001$' loads
+
+# A row of 400 seesaws, hinged end to end, swings as one. A pin at its far end holds it all.
+{
+  printf 'length 800\nstiffness 1\npoint 1 at 0\n'
+  seq 1 2 799 | sed 's/^/pin at /'
+  seq 2 2 798 | sed 's/^/hinge at /'
+} > seesaws
+code=0
+"$PROGRAM" seesaws > swung 2> refusal || code=$?
+[ "$code" = 1 ]
+[ ! -s swung ]
+[ "$(grep -o 'from x = ' refusal | wc -l)" -eq 400 ]
+{ cat seesaws; echo 'pin at 800'; } | "$PROGRAM" > held
+[ "$(grep -c ' at x = [0-9]*  *2 up$' held)" = 200 ]
+[ "$(grep -c ' at x = [0-9]*  *2 down$' held)" = 200 ]
+grep -q ' at x = 800  *1 up$' held
