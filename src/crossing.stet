@@ -9,6 +9,10 @@ pub type Crossing { pub readonly curve: Poly, pub readonly low: Ratio, pub reado
 
 // This counts a root right at an end.
 pub fn changes_sign(curve: Poly, low: Ratio, high: Ratio) -> Bool {
+  spec first = poly.value_top(curve.coefficients, low)
+  spec last = poly.value_top(curve.coefficients, high)
+  claim result == (first <= 0 <= last or last <= 0 <= first)
+
   curve.at(low).sign() * curve.at(high).sign() <= 0
 }
 

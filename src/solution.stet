@@ -29,7 +29,20 @@ pub fn solve(subject: Beam) -> Solution {
     stability.can_swing(stability.joints_of(subject), subject.supports, part)
   }
 
-  parts = stability.loose_parts(stability.joints_of(subject), subject.supports)
+  // The answer that was checked is for this very beam.
+  claim if succeeds { result.beam == subject }
+
+  joints = stability.joints_of(subject)
+  parts = stability.loose_parts(joints, subject.supports)
+
+  // The first part that's named is one that can swing. Saying so spares the prover a long search.
+  prove if parts.size > 0 {
+    any i in 0..joints.size - 1 {
+      parts[0] == Stretch { start: joints[i], end: joints[i + 1] }
+        and stability.can_swing(joints, subject.supports, i)
+    }
+  }
+
   if not parts.is_empty() { fail CouldSwing { parts } }
   working = macaulay.work_out(subject)
   equations = working.conditions.map(condition => condition.equation)
