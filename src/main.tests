@@ -41,6 +41,14 @@ test "a beam that's refused gets a reason and no answers" with scenarios {
   })
 }
 
+test "a comment doesn't swallow the load on the next line" with scenarios {
+  with_tool(() => {
+    crates = "point 5 at 2  # a crate\u{2028}point 7 at 3  # another\rpoint 8 at 4"
+    report = run_command("", input: "length 10\nstiffness 1\npin at 0\npin at 10\n{crates}").stdout
+    expect report.contains("  A at x = 0   13.7 up\n  B at x = 10  6.3 up\n")
+  })
+}
+
 test "a missing file exits with 2, and the help shows how to describe a beam" with scenarios {
   with_tool(() => {
     expect run_command("x")
