@@ -1,4 +1,5 @@
 import ./ratio { fraction, whole }
+import ./samples { Plan }
 
 fn between(start: Int, end: Int) -> Stretch { Stretch { start: whole(start), end: whole(end) } }
 
@@ -83,4 +84,39 @@ test "a mistake is reported with its line" {
     ("length 4; stiffness 1 from 0 to 2; stiffness 2 from 2 to 4", "accepted"),
   )
   expect mistake_in(lines).starts_with(start)
+}
+
+// Every way that Unicode has to end a line.
+table LineEnd  | text: Str {
+  lf           | "\n"
+  cr_lf        | "\r\n"
+  cr           | "\r"
+  vertical_tab | "\u{b}"
+  form_feed    | "\u{c}"
+  next_line    | "\u{85}"
+  line_break   | "\u{2028}"
+  paragraph    | "\u{2029}"
+}
+
+// What may stand between the words of one line and those of the next.
+data Gap { has_comment: Bool, end: LineEnd }
+
+fn laid_out(lines: [Str], gaps: [Gap; 8]) -> Text {
+  var text = ""
+  for i, line in lines {
+    gap = gaps[i % gaps.size]
+    text.add("{line}{if gap.has_comment { " # point 9 at 0" } else { "" }}{gap.end.text}")
+  }
+
+  text
+}
+
+test "each line counts once, whatever ends it and whether or not it has a comment" (
+  plan: Plan,
+  gaps: [Gap; 8],
+) {
+  plain = plan.text()
+  lines = plain.lines()
+  expect read(laid_out(lines, gaps)) == read(plain)
+  expect mistake_in(laid_out(lines, gaps) + "wall at 0").starts_with("{lines.size + 1}: 'wall'")
 }
