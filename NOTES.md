@@ -27,6 +27,8 @@
 - A support pulls down as readily as it pushes up, so the beam never lifts off one.
 - The beam has no weight of its own, and sags only by bending, with the usual small-slope theory.
 - Supports are lettered, and hinges numbered, from the left, whatever order they were given in.
+- A line, and any comment on it, ends at any of Unicode's line breaks, such as a lone CR or a word
+  processor's soft break.
 - An exponent runs from -99 to 99. A larger number can be written out in full.
 - A number is printed as a decimal if its decimal ends, and otherwise as a fraction.
 - A range or an "about" has six decimal places, or more if it takes more to show six digits.

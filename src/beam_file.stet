@@ -35,7 +35,7 @@ type Entry =
 
 pub fn read(text: Str) -> Beam {
   var entries = List<(Int, Entry)>()
-  for index, line in text.trim_prefix("\u{feff}").lines() {
+  for index, line in with_plain_line_ends(text.trim_prefix("\u{feff}")).lines() {
     words = unicode.words(line.cut('#').0)
     if words.is_empty() { continue }
     entry = read_entry(words) catch e { fail Mistake { line: index + 1, message: e.message } }
@@ -54,6 +54,16 @@ pub fn read(text: Str) -> Beam {
   }
 
   draft.finish() catch e { fail Mistake { line: none, message: e.message } }
+}
+
+// Pasted text may break its lines in any of Unicode's ways, and a comment has to end at each.
+fn with_plain_line_ends(text: Str) -> Text {
+  var plain = text.replace("\r\n", "\n")
+  for other in ["\r", "\u{b}", "\u{c}", "\u{85}", "\u{2028}", "\u{2029}"] {
+    plain = plain.replace(other, "\n")
+  }
+
+  plain
 }
 
 fn complain(message: Str) -> never { fail Complaint { message } }
