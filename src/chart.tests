@@ -19,6 +19,16 @@ test "a spike that's narrower than a column still shows" {
   expect rows[0] == Row { label: "50", picture: " ".repeat(20) + "#" + " ".repeat(40) }
 }
 
+// Each span is one column wide, and an inner one has a sagging moment of wL^2/24 in its middle.
+test "a hump between two columns still shows, though it isn't the highest" {
+  pins = List.filled_by(61, i => "pin at {i}").join("; ")
+  solved = solution.solve(beam_of("length 60; spread 24 from 0 to 60; {pins}"))
+  curve = solved.answer.curve(piece => piece.moment)
+  rows = draw(curve, peaks.find(curve), :filled)
+  row = rows.first_where(each => each.label == "1") else panic("the scale has a 1")
+  for span in 5..55 { expect row.picture[span..span + 2].has('#') }
+}
+
 test "a curve of zeros is just the axis" {
   expect shear_rows("length 1; fixed at 0") == [Row { label: "0", picture: "-".repeat(61) }]
 }
