@@ -1,4 +1,8 @@
-import ./samples { Plan, beam_of }
+import ./beam { Stretch }
+import ./poly
+import ./ratio { fraction, whole }
+import ./reading { exact_number }
+import ./samples { Plan, Positive, Small, beam_of }
 import ./solution
 
 fn shear_rows(lines: Str) -> List<Row> {
@@ -41,4 +45,46 @@ test "a sag is drawn below the axis, and fits" (plan: Plan) {
   expect rows.size <= 17
   for column in 0..=60 { expect rows.any(row => row.picture[column] == '*') }
   if found.negative is none { expect rows[0].label == "0" }
+}
+
+// One stretch of a generated curve: t (1 - t) times a polynomial, plus a straight line, as t runs
+// from 0 to 1. A narrow one may fit between two columns.
+data Wave { width: Positive, is_narrow: Bool, line: [Small; 2], humps: [Small; 3] }
+
+fn curve_of(waves: [Wave]) -> List<Segment> {
+  var curve = List<Segment>(), start = whole(0)
+  for wave in waves {
+    width = fraction(wave.width, if wave.is_narrow { 100 } else { 1 })
+    t = poly.shifted_power(start, 1).scaled(whole(1).div(width))
+    var formula = poly.constant(whole(wave.line[0])).add(t.scaled(whole(wave.line[1])))
+    var hump = t.sub(t.mul(t)).scaled(whole(10))
+    for size in wave.humps {
+      formula = formula.add(hump.scaled(whole(size)))
+      hump = hump.mul(t)
+    }
+
+    curve.push(Segment { stretch: Stretch { start, end: start.add(width) }, formula })
+    start = start.add(width)
+  }
+
+  curve
+}
+
+test "the columns on either side of a place reach as far as the curve does" (waves: [Wave; 5]) {
+  curve = curve_of(waves)
+  length = curve[curve.size - 1].stretch.end
+  rows = draw(curve, peaks.find(curve), :hanging)
+  labels = rows.map(row => exact_number(row.label))
+  half_row = if rows.size > 1 { labels[1].sub(labels[0]).div(whole(2)) } else { whole(0) }
+  for segment in curve {
+    for step in 0..16 {
+      x = segment.stretch.start.add(segment.stretch.length().mul(fraction(step, 16)))
+      left = x.div(length).mul(whole(60)).floor().to_int() else panic("it's below 60")
+      marks = rows.map(row => row.picture[left..left + 2].has('*'))
+      lowest = marks.find(true) else panic("every column has a mark")
+      highest = marks.find_last_where(is_marked => is_marked) else panic("it has a first one")
+      reach = Stretch { start: labels[lowest].sub(half_row), end: labels[highest].add(half_row) }
+      expect reach.has(segment.formula.at(x))
+    }
+  }
 }
