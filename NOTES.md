@@ -34,4 +34,5 @@
 - A range or an "about" has six decimal places, or more if it takes more to show six digits.
 - Peaks are given as positive sizes. Where a curve jumps, the peak is "just left" or "just right" of
   the place. If sagging and hogging tie for the greatest bending, both are named.
-- Diagrams round to the nearest row and column, so they're for shape and not for measuring.
+- Diagrams round to the nearest row and column, so they're for shape and not for measuring. Every
+  hump and dip is drawn at its full height, even one that's narrower than a column.

@@ -1,6 +1,6 @@
 // Draws a piecewise curve in text, against a scale of round numbers.
 import ./notation
-import ./peaks { Peak, Peaks, Place, Segment }
+import ./peaks { Point, Survey }
 import ./ratio { Ratio }
 
 // Columns run from 0 to this, which halves, thirds, quarters, fifths and tenths all divide.
@@ -27,10 +27,8 @@ fn nearest(number: Ratio) -> Int {
   size * number.sign()
 }
 
-pub fn draw(curve: [Segment], found: Peaks, style: Style) -> List<Row> {
-  require not curve.is_empty()
-
-  points = samples(curve, found)
+pub fn draw(survey: Survey, style: Style) -> List<Row> {
+  points = samples(survey)
   step = row_height(points)
   var levels = List.filled(last_column + 1, List<Int>()), top = 0, bottom = 0
   for point in points {
@@ -61,29 +59,18 @@ fn mark(level: Int, reached: [Int], style: Style) -> u8 {
   }
 }
 
-// The curve is read at each column, and also at its corners and peaks, which may fall between two.
-fn samples(curve: [Segment], found: Peaks) -> List<Sample> {
-  length = curve[curve.size - 1].stretch.end
-  var places = List.filled_by(last_column + 1, i => length.mul(ratio.fraction(i, last_column)))
-  for place in places_of(found.positive) + places_of(found.negative) {
-    if place is :at(x) {
-      places.push(x.bounds(length.mul(ratio.fraction(1, 1 << 40))).low)
+// The curve is read at each column, and also at its corners and turns, which may fall between two.
+fn samples(survey: Survey) -> List<Sample> {
+  length = survey.curve[survey.curve.size - 1].stretch.end
+  columns = List.filled_by(last_column + 1, i => length.mul(ratio.fraction(i, last_column)))
+  var points = copy survey.outline
+  for segment in survey.curve {
+    for x in columns.filter(column => segment.stretch.has_inside(column)) {
+      points.push(Point { x, value: segment.formula.at(x) })
     }
   }
 
-  var points = List<Sample>()
-  for segment in curve {
-    inside = places.filter(x => segment.stretch.has_inside(x))
-    for x in inside + [segment.stretch.start, segment.stretch.end] {
-      points.push(Sample { column: column_of(x, length), value: segment.formula.at(x) })
-    }
-  }
-
-  points
-}
-
-fn places_of(found: Peak?) -> List<Place> {
-  if found is some(peak) { peak.places } else { [] }
+  points.map(point => Sample { column: column_of(point.x, length), value: point.value })
 }
 
 // The smallest of 1, 2 and 5 times a power of ten that fits the curve in.

@@ -1,4 +1,5 @@
 import ./beam { Stretch }
+import ./peaks { Segment }
 import ./poly
 import ./ratio { fraction, whole }
 import ./reading { exact_number }
@@ -7,7 +8,7 @@ import ./solution
 
 fn shear_rows(lines: Str) -> List<Row> {
   curve = solution.solve(beam_of(lines)).answer.curve(piece => piece.shear)
-  draw(curve, peaks.find(curve), :filled)
+  draw(peaks.survey(curve), :filled)
 }
 
 test "a jump is drawn on both sides of the axis" {
@@ -28,7 +29,7 @@ test "a hump between two columns still shows, though it isn't the highest" {
   pins = List.filled_by(61, i => "pin at {i}").join("; ")
   solved = solution.solve(beam_of("length 60; spread 24 from 0 to 60; {pins}"))
   curve = solved.answer.curve(piece => piece.moment)
-  rows = draw(curve, peaks.find(curve), :filled)
+  rows = draw(peaks.survey(curve), :filled)
   row = rows.first_where(each => each.label == "1") else panic("the scale has a 1")
   for span in 5..55 { expect row.picture[span..span + 2].has('#') }
 }
@@ -40,11 +41,11 @@ test "a curve of zeros is just the axis" {
 test "a sag is drawn below the axis, and fits" (plan: Plan) {
   solved = solution.solve(beam_of(plan.text())) catch _ { return }
   curve = solved.answer.curve(piece => piece.sag)
-  found = peaks.find(curve)
-  rows = draw(curve, found, :hanging)
+  found = peaks.survey(curve)
+  rows = draw(found, :hanging)
   expect rows.size <= 17
   for column in 0..=60 { expect rows.any(row => row.picture[column] == '*') }
-  if found.negative is none { expect rows[0].label == "0" }
+  if found.peaks.negative is none { expect rows[0].label == "0" }
 }
 
 // One stretch of a generated curve: t (1 - t) times a polynomial, plus a straight line, as t runs
@@ -73,7 +74,7 @@ fn curve_of(waves: [Wave]) -> List<Segment> {
 test "the columns on either side of a place reach as far as the curve does" (waves: [Wave; 5]) {
   curve = curve_of(waves)
   length = curve[curve.size - 1].stretch.end
-  rows = draw(curve, peaks.find(curve), :hanging)
+  rows = draw(peaks.survey(curve), :hanging)
   labels = rows.map(row => exact_number(row.label))
   half_row = if rows.size > 1 { labels[1].sub(labels[0]).div(whole(2)) } else { whole(0) }
   for segment in curve {

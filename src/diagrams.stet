@@ -1,18 +1,18 @@
 // Writes out the sketch of the beam, with its shear, moment and sag lined up below it.
 import ./chart { Row }
 import ./page { Page }
-import ./peak_report { AllPeaks }
+import ./peak_report { Surveys }
 import ./sketch
 import ./solution { Solution }
 import ./wording { Quantity }
 
 type Diagram { title: Text, quantity: Quantity, rows: List<Row> }
 
-pub fn write(edit out: Page, solved: Solution, found: AllPeaks) {
+pub fn write(edit out: Page, solved: Solution, found: Surveys) {
   subject = solved.beam
-  shear = chart.draw(solved.answer.curve(piece => piece.shear), found.shear, :filled)
-  moment = chart.draw(solved.answer.curve(piece => piece.moment), found.moment, :filled)
-  sag = chart.draw(solved.answer.curve(piece => piece.sag), found.sag, :hanging)
+  shear = chart.draw(found.shear, :filled)
+  moment = chart.draw(found.moment, :filled)
+  sag = chart.draw(found.sag, :hanging)
   diagrams = [
     Diagram { title: "Shear", quantity: :force, rows: shear },
     Diagram { title: "Bending moment (sagging above the line)", quantity: :moment, rows: moment },

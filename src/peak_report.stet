@@ -2,43 +2,41 @@
 import ./answer { Answer }
 import ./notation { exact }
 import ./page { Page }
-import ./peaks { Peak, Peaks, Place, Segment }
+import ./peaks { Peak, Peaks, Place, Segment, Survey }
 import ./solution { Solution }
 import ./turning
 import ./wording { unit }
 
-pub data AllPeaks { shear: Peaks, moment: Peaks, sag: Peaks }
+pub data Surveys { shear: Survey, moment: Survey, sag: Survey }
 
-pub fn find(found: Answer) -> AllPeaks {
-  AllPeaks {
-    shear: peaks.find(found.curve(piece => piece.shear)),
-    moment: peaks.find(found.curve(piece => piece.moment)),
-    sag: peaks.find(found.curve(piece => piece.sag)),
+pub fn find(found: Answer) -> Surveys {
+  Surveys {
+    shear: peaks.survey(found.curve(piece => piece.shear)),
+    moment: peaks.survey(found.curve(piece => piece.moment)),
+    sag: peaks.survey(found.curve(piece => piece.sag)),
   }
 }
 
-pub fn write(edit out: Page, solved: Solution, found: AllPeaks) {
+pub fn write(edit out: Page, solved: Solution, found: Surveys) {
   subject = solved.beam
   (force, moment, length) = (unit(subject, :force), unit(subject, :moment), unit(subject, :length))
-  shears = solved.answer.curve(piece => piece.shear)
-  moments = solved.answer.curve(piece => piece.moment)
-  sags = solved.answer.curve(piece => piece.sag)
+  Surveys { shear, moment: bending, sag } = found
   out.heading("Peaks")
   out.table(
     [
-      rows("positive shear", shears, found.shear.positive, force),
-      rows("negative shear", shears, found.shear.negative, force),
-      rows("sagging moment", moments, found.moment.positive, moment),
-      rows("hogging moment", moments, found.moment.negative, moment),
-      rows("sag", sags, found.sag.positive, length),
-      rows("lift", sags, found.sag.negative, length),
+      rows("positive shear", shear.curve, shear.peaks.positive, force),
+      rows("negative shear", shear.curve, shear.peaks.negative, force),
+      rows("sagging moment", bending.curve, bending.peaks.positive, moment),
+      rows("hogging moment", bending.curve, bending.peaks.negative, moment),
+      rows("sag", sag.curve, sag.peaks.positive, length),
+      rows("lift", sag.curve, sag.peaks.negative, length),
     ].flat_map(each => each)
   )
   out.paragraph("A number that's given as a range is irrational, and is sure to lie within it.")
   out.heading("Where bending is greatest")
-  greatest = greatest_bending(found.moment)
+  greatest = greatest_bending(bending.peaks)
   if greatest.is_empty() { out.line("The beam doesn't bend.") }
-  out.table(greatest.flat_map(((name, peak)) => rows(name, moments, peak, moment)))
+  out.table(greatest.flat_map(((name, peak)) => rows(name, bending.curve, peak, moment)))
 }
 
 // Sagging, hogging, or both if they tie.

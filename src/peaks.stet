@@ -16,18 +16,30 @@ pub data Peak { size: Real, places: List<Place> }
 // How far a curve goes above 0, and how far below. Both sizes are positive.
 pub data Peaks { positive: Peak?, negative: Peak? }
 
-// A place where the curve might be highest, with rough bounds on its value there.
-type Candidate { place: Place, x: Real, formula: Poly, value: Bounds }
+pub data Point { x: Ratio, value: Ratio }
 
-pub fn find(curve: [Segment]) -> Peaks {
+// A curve, and what was found out about it. The outline has both ends of each stretch, and a point
+// at or within a hair of each place where the curve turns.
+pub type Survey {
+  pub readonly curve: List<Segment>,
+  pub readonly outline: List<Point>,
+  pub readonly peaks: Peaks,
+}
+
+// A place where the curve might be highest, with rough bounds on its value there.
+type Candidate { place: Place, x: Real, near: Bounds, formula: Poly, value: Bounds }
+
+pub fn survey(take curve: List<Segment>) -> Survey {
   require not curve.is_empty()
 
   whole = Stretch { start: curve[0].stretch.start, end: curve[curve.size - 1].stretch.end }
   found = curve.flat_map(segment => candidates(segment))
-  Peaks {
+  peaks = Peaks {
     positive: highest(found, whole),
     negative: highest(found.map(candidate => candidate.upside_down()), whole),
   }
+
+  Survey { curve, outline: found.flat_map(candidate => candidate.points()), peaks }
 }
 
 // A polynomial is highest and lowest at an end of its stretch, or where it's level.
@@ -50,11 +62,16 @@ fn candidates(segment: Segment) -> List<Candidate> {
 
 fn Segment.candidate(self, place: Place, x: Real) -> Candidate {
   near = x.bounds(@stretch.length().mul(ratio.fraction(1, 1 << 60)))
-  Candidate { place, x, formula: @formula, value: near.through(@formula) }
+  Candidate { place, x, near, formula: @formula, value: near.through(@formula) }
 }
 
 fn Candidate.upside_down(self) -> Candidate {
-  Candidate { place: @place, x: @x, formula: @formula.neg(), value: @value.neg() }
+  Candidate { ..self, formula: @formula.neg(), value: @value.neg() }
+}
+
+fn Candidate.points(self) -> List<Point> {
+  places: List<Ratio> = if @place is :along(flat) { [flat.start, flat.end] } else { [@near.low] }
+  places.map(x => Point { x, value: @formula.at(x) })
 }
 
 fn highest(found: [Candidate], whole: Stretch) -> Peak? {

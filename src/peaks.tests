@@ -5,6 +5,8 @@ import ./reading { ten_to }
 import ./samples { Pairing, Plan, beam_of }
 import ./solution
 
+fn find(curve: [Segment]) -> Peaks { survey(curve).peaks }
+
 fn moments(lines: Str) -> Peaks {
   find(solution.solve(beam_of(lines)).answer.curve(piece => piece.moment))
 }

@@ -13,10 +13,10 @@ pub fn write(solved: Solution) -> Text {
   var out = Page()
   write_beam(edit out, solved.beam)
   steps.write(edit out, solved)
-  peaks = peak_report.find(solved.answer)
-  diagrams.write(edit out, solved, peaks)
+  surveys = peak_report.find(solved.answer)
+  diagrams.write(edit out, solved, surveys)
   write_forces(edit out, solved)
-  peak_report.write(edit out, solved, peaks)
+  peak_report.write(edit out, solved, surveys)
   out.text
 }
 
