@@ -32,3 +32,10 @@ expect_text err 'no such file or folder'
 
 expect_exit 0 "$PROGRAM" --help
 expect_text out usage
+
+# Output that can't be written exits with 3.
+to_full_disk() { "$PROGRAM" "$@" > /dev/full; }
+for arguments in overhang --help; do
+  expect_exit 3 to_full_disk "$arguments"
+  expect_text err 'the output is incomplete'
+done
