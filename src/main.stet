@@ -40,6 +40,15 @@ fn report_error(exit_code: u8, message: Str) -> u8 {
   io.report(exit_code, "beams: {system.unquoted_line(message)}")
 }
 
+// Returns the exit code.
+fn print(text: Str) -> u8 {
+  io.with_stdout(add => add(text)) catch e {
+    return report_error(3, "the output is incomplete: {e.text()}")
+  }
+
+  0
+}
+
 fn explain_mistake(mistake: Mistake) -> Text {
   if mistake.line is some(line) { "line {line}: {mistake.message}" } else { mistake.message }
 }
@@ -50,7 +59,11 @@ fn explain_swing(swing: CouldSwing) -> Text {
 }
 
 fn main() -> u8 {
-  options = cli.read<Options>("beams") catch e { return cli.report(e) }
+  options = cli.read<Options>("beams", prints_help: false) catch e {
+    if e.reason is :help { return print(e.help.map(line => "{line}\n").join("")) }
+    return cli.report(e)
+  }
+
   input = read_input(options.file) catch e { return report_error(2, "{e}") }
 
   // A stray byte does no harm in a comment, and can't pass for a number or a keyword.
@@ -59,10 +72,5 @@ fn main() -> u8 {
   }
 
   solved = solution.solve(subject) catch e { return report_error(1, explain_swing(e)) }
-  text = report.write(solved)
-  io.with_stdout(add => add(text)) catch e {
-    return report_error(3, "the output is incomplete: {e.text()}")
-  }
-
-  0
+  print(report.write(solved))
 }
