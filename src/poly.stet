@@ -5,6 +5,7 @@ import ./ratio { Ratio }
 
 // The constant comes first, and the last coefficient is never 0, so `==` compares polynomials.
 pub type Poly { pub readonly coefficients: List<Ratio> }
+  claim if @coefficients.last() is some(leading) { leading.top() != 0 }
 
 pub fn of(take coefficients: List<Ratio>) -> Poly {
   claim result.coefficients.is_prefix_of(old coefficients)
