@@ -6,6 +6,13 @@
 - **Does "rigid support" mean that some supports give?** Taken as yes, so there are springs too.
   A support that has settled isn't offered, since the beam would sag at it.
 - **Which "spread loads"?** Taken as even ones, and those that rise or fall in a straight line.
+- **Should it warn when a support has to pull down?** A 6 m beam on pins at 0 and 4, with 10 at its
+  tip, gets "5 down" at the first. One that merely rests there would tip. There's no warning.
+- **Should it warn when the sag is too large for small-slope theory?** A 4 m cantilever with EI 2
+  and 3 at its tip "sags" 32 m, as may happen if EI is in the wrong units. There's no warning, since
+  `stiffness 1` is a fair way to get sags in multiples of 1/EI.
+- **Do beams of hundreds of spans or steps matter?** Taken as no. They're solved, but can take a
+  minute (see README.md), and nothing is printed until the end.
 
 ## Rules that must always hold
 1. The support forces balance all the loads and all their turning effects, exactly.
