@@ -1,18 +1,7 @@
 # Notes
 
 ## Open questions about the spec
-- **Is a beam on rollers alone refused?** It could roll lengthwise, but it can't swing, and no load
-  here pushes along it. It's solved, and a pin and a roller give the same answers.
-- **Does "rigid support" mean that some supports give?** Taken as yes, so there are springs too.
-  A support that has settled isn't offered, since the beam would sag at it.
-- **Which "spread loads"?** Taken as even ones, and those that rise or fall in a straight line.
-- **Should it warn when a support has to pull down?** A 6 m beam on pins at 0 and 4, with 10 at its
-  tip, gets "5 down" at the first. One that merely rests there would tip. There's no warning.
-- **Should it warn when the sag is too large for small-slope theory?** A 4 m cantilever with EI 2
-  and 3 at its tip "sags" 32 m, as may happen if EI is in the wrong units. There's no warning, since
-  `stiffness 1` is a fair way to get sags in multiples of 1/EI.
-- **Do beams of hundreds of spans or steps matter?** Taken as no. They're solved, but can take a
-  minute (see README.md), and nothing is printed until the end.
+None.
 
 ## Rules that must always hold
 1. The support forces balance all the loads and all their turning effects, exactly.
@@ -21,18 +10,29 @@
 3. Each curve is the exact integral of the one before it, and the beam is in one piece.
 4. A beam that could swing freely is refused, and a beam that can't is solved.
 5. No place on the beam beats a peak that's reported, and every place that ties with it is named.
+   The same goes for the peaks of each span and overhang, within it.
 6. A number is printed exactly, or as a narrow range that's sure to hold it. A rounded one is only
    ever an extra, marked "about".
 7. The working that's printed is the working that gave the answer.
+8. A span or overhang passes a sag limit just when no place on it moves more than it may.
+9. Every change of sign of the bending moment is listed, and nothing else is.
+10. `ask` and `limit` lines change nothing in the report but their own sections.
 
 ## Other rules that a user would notice
+- A beam on rollers alone is solved, since no load pushes along it. A pin and a roller give the same
+  answers.
+- A support is rigid or a spring. One that has settled isn't offered.
+- A spread load is even, or rises or falls in a straight line.
 - A beam that could swing is refused even if its loads happen to balance, or it has none.
 - A fixed support or a couple right at a hinge is refused, since it could act on either side. A pin,
   a roller, a spring or a point load there is fine.
 - Two supports or two hinges in one place are refused, and so are a hinge at an end, anything off
   the beam, and two stretches of stiffness that overlap. Loads that overlap add up.
-- A support pulls down as readily as it pushes up, so the beam never lifts off one.
+- A support pulls down as readily as it pushes up, so the beam never lifts off one. There's no
+  warning when one pulls down.
 - The beam has no weight of its own, and sags only by bending, with the usual small-slope theory.
+  There's no warning for a very large sag.
+- Beams of hundreds of spans or steps needn't be quick. Nothing is printed until the end.
 - Supports are lettered, and hinges numbered, from the left, whatever order they were given in.
 - A line, and any comment on it, ends at any of Unicode's line breaks, such as a lone CR or a word
   processor's soft break.
@@ -43,3 +43,20 @@
   the place. If sagging and hogging tie for the greatest bending, both are named.
 - Diagrams round to the nearest row and column, so they're for shape and not for measuring. Every
   hump and dip is drawn at its full height, even one that's narrower than a column.
+- A span runs between neighboring supports of any kind, and an overhang from an outer support to a
+  free end. Hinges divide neither. "Span by span" is left out if one of them is the whole beam.
+- Where a curve jumps at a support, a span's peak counts only its own side, and is "just left" or
+  "just right" of the support. Where the curve doesn't jump, the peak is "at" the support.
+- A moment that reaches 0 and goes back hasn't changed sign, even at a hinge, and nor has one that
+  starts or ends at 0.
+- A change of sign is "all the way" along a stretch where the moment is 0, even if it jumps at an end
+  of that stretch. Otherwise it's "in a jump" if the moment jumps there, even from 0 or to 0.
+- Each place that's asked for is given once, from the left, with values signed as in step 5. A value
+  that jumps is given "just left" and then "just right". At an end, only the beam's side is given.
+- The place of a jump, a place that's asked for and the limit are written exactly, with no "about".
+- A span may move its length divided by the limit, and an overhang twice that. What it moves is the
+  greater of its sag and its lift, from the unloaded beam, so a spring's give counts. It passes if
+  that's no more than it may move, by the true values and not the printed digits.
+- The beam passes if all its spans and overhangs do. One that fails still exits with 0.
+- A limit that isn't above 0, or a second limit, is a mistake on its line.
+- `--answers` leaves out the five steps and the diagrams, and changes nothing else.
