@@ -1,4 +1,4 @@
-// beams [FILE]
+// beams [--answers] [FILE]
 //
 // Exits with 1 if the beam is refused, 2 if the command line is wrong or the input can't be read,
 // and 3 if output was lost.
@@ -27,7 +27,10 @@ import ./wording
 // couple 5 at 3                # clockwise
 //
 // A number may be written as 2.5, 10/3 or 2e4.
-data Options { file: cli.FileOrDash? }
+data Options {
+  file: cli.FileOrDash?,
+  answers: Bool,  // leave out the five steps and the diagrams
+}
 
 Options is cli.Cli { file as "FILE" }
 
@@ -72,5 +75,5 @@ fn main() -> u8 {
   }
 
   solved = solution.solve(subject) catch e { return report_error(1, explain_swing(e)) }
-  print(report.write(solved))
+  print(report.write(solved, shows_working: not options.answers))
 }

@@ -66,6 +66,29 @@ test "the example's whole report" with scenarios {
   })
 }
 
+fn without_working(report: Str) -> Text {
+  (before, some(rest)) = report.cut_text("Step 1. ") else return report
+  "{before}Support forces\n{rest.cut_text("Support forces\n").1 else panic("they follow")}"
+}
+
+test "--answers goes before or after the file, and is in the help" with scenarios {
+  with_tool(() => {
+    answers = CommandResult { stdout: without_working(run_command("propped").stdout) }
+    expect run_command("--answers propped") == answers
+    expect run_command("propped --answers") == answers
+    expect run_command("--answers x") == run_command("x")
+    expect run_command("--help").stdout.contains("--answers")
+  })
+}
+
+test "--answers leaves out the working, and changes nothing else" (plan: Plan) with scenarios {
+  with_tool(() => {
+    full = run_command("", input: plan.text())
+    expect run_command("--answers", input: plan.text())
+      == CommandResult { ..full, stdout: without_working(full.stdout) }
+  })
+}
+
 test "any beam that can be described is reported or refused" (plan: Plan) with scenarios {
   with_tool(() => {
     outcome = run_command("", input: plan.text())

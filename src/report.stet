@@ -9,12 +9,15 @@ import ./solution { Solution }
 import ./steps
 import ./wording { direction, given, unit, worked }
 
-pub fn write(solved: Solution) -> Text {
+pub fn write(solved: Solution, shows_working: Bool = true) -> Text {
   var out = Page()
   write_beam(edit out, solved.beam)
-  steps.write(edit out, solved)
   surveys = peak_report.find(solved.answer)
-  diagrams.write(edit out, solved, surveys)
+  if shows_working {
+    steps.write(edit out, solved)
+    diagrams.write(edit out, solved, surveys)
+  }
+
   write_forces(edit out, solved)
   peak_report.write(edit out, solved, surveys)
   out.text
