@@ -13,3 +13,5 @@ spring 4000 at 18
 spread 0 to 6 from 0 to 6
 point 20 at 10
 couple 15 at 16
+
+ask at 8

@@ -5,6 +5,13 @@ import ./beam { Beam, Load, Lump, Section, Spread, Stretch, Support, SupportKind
 import ./notation
 import ./ratio { Ratio }
 
+// The questions are kept apart from the beam, so that they can't affect how it's solved.
+pub data Description { beam: Beam, questions: Questions }
+
+pub data Questions {
+  places: List<Ratio> = [],  // on the beam, from left to right, and each only once
+}
+
 pub data Mistake { line: Int?, message: Text }
 
 // What's wrong with a line, before its number is attached.
@@ -22,6 +29,7 @@ table Keyword | example: Str {
   point       | "'point 12 at 3'"
   couple      | "'couple 5 at 3'"
   spread      | "'spread 2 from 0 to 6' or 'spread 0 to 4 from 0 to 6'"
+  ask         | "'ask at 3'"
 }
 
 type Entry =
@@ -32,8 +40,9 @@ type Entry =
   | support(Support)
   | hinge(Ratio)
   | load(Load)
+  | ask(Ratio)
 
-pub fn read(text: Str) -> Beam {
+pub fn read(text: Str) -> Description {
   var entries = List<(Int, Entry)>()
   for index, line in with_plain_line_ends(text.trim_prefix("\u{feff}")).lines() {
     words = unicode.words(line.cut('#').0)
@@ -53,7 +62,9 @@ pub fn read(text: Str) -> Beam {
     draft.add(entry) catch e { fail Mistake { line, message: e.message } }
   }
 
-  draft.finish() catch e { fail Mistake { line: none, message: e.message } }
+  subject = draft.finish() catch e { fail Mistake { line: none, message: e.message } }
+  questions = Questions { places: ratio.sorted_distinct(draft.asked) }
+  Description { beam: subject, questions }
 }
 
 // Pasted text may break its lines in any of Unicode's ways, and a comment has to end at each.
@@ -89,6 +100,7 @@ fn read_entry(words: [Str]) -> Entry {
     (:couple, [size, "at", x]) => :load(:couple(Lump { size: number(size), at: number(x) }))
     (:spread, [size, "from", start, "to", end]) => spread(size, size, start, end)
     (:spread, [first, "to", last, "from", start, "to", end]) => spread(first, last, start, end)
+    (:ask, ["at", x]) => :ask(number(x))
     else => complain("write this line like {keyword.example}")
   }
 }
@@ -128,6 +140,7 @@ type Draft {
   supports: List<Support> = [],
   hinges: List<Ratio> = [],
   loads: List<Load> = [],
+  asked: List<Ratio> = [],
 }
 
 fn Draft.add(edit self, entry: Entry) {
@@ -148,6 +161,10 @@ fn Draft.add(edit self, entry: Entry) {
     :support(added) => @add_support(added)
     :hinge(at) => @add_hinge(at)
     :load(load) => @add_load(load)
+    :ask(at) => {
+      @check_on_beam([at])
+      @asked.push(at)
+    }
   }
 }
 

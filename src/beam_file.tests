@@ -18,11 +18,15 @@ test "every kind of line is read, in any order" {
     couple 5 at 10
     spread 2 from 0 to 6
     spread 0 to 4 from 6 to 10
+    ask at 10
+    ask at 3
+    ask at 6/2
     stiffness 100
     units kN m
     length 10
     """
-  expect read(text) == Beam {
+  expect read(text).questions == Questions { places: [whole(3), whole(10)] }
+  expect read(text).beam == Beam {
     length: whole(10),
     units: Units { force: "kN", length: "m" },
     sections: [
@@ -81,6 +85,9 @@ test "a mistake is reported with its line" {
     ("length 4; fixed at 2; hinge at 2", "3: a fixed support can't be at a hinge"),
     ("length 4; hinge at 2; couple 1 at 2", "3: a couple can't be at a hinge"),
     ("length 4; couple 1 at 2; hinge at 2", "3: a couple can't be at a hinge"),
+    ("ask at 4.5; length 4", "1: 4.5 is off the beam"),
+    ("length 4; ask at 0; ask at -1e-99", "3: -0.000"),
+    ("length 4; ask 3", "2: write this line like 'ask at 3'"),
     ("length 4; stiffness 1 from 0 to 2; stiffness 2 from 2 to 4", "accepted"),
   )
   expect mistake_in(lines).starts_with(start)

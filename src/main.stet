@@ -25,6 +25,7 @@ import ./wording
 // spread 2 from 0 to 6         # downward, for each unit of length
 // spread 0 to 4 from 0 to 6    # rising from 0 to 4
 // couple 5 at 3                # clockwise
+// ask at 3                     # give the shear, moment, slope and sag there
 //
 // A number may be written as 2.5, 10/3 or 2e4.
 data Options {
@@ -70,10 +71,10 @@ fn main() -> u8 {
   input = read_input(options.file) catch e { return report_error(2, "{e}") }
 
   // A stray byte does no harm in a comment, and can't pass for a number or a keyword.
-  subject = beam_file.read(input.utf8_lossy()) catch e {
+  description = beam_file.read(input.utf8_lossy()) catch e {
     return report_error(1, explain_mistake(e))
   }
 
-  solved = solution.solve(subject) catch e { return report_error(1, explain_swing(e)) }
-  print(report.write(solved, shows_working: not options.answers))
+  solved = solution.solve(description.beam) catch e { return report_error(1, explain_swing(e)) }
+  print(report.write(solved, description.questions, shows_working: not options.answers))
 }

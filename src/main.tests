@@ -110,7 +110,8 @@ test "a damaged description neither crashes nor hangs" (position: u16, new_byte:
   index = Int(position) % input.size
   if new_byte is some(byte) { input[index] = byte } else { input.truncate(index) }
   _ = tasks.isolated(limits: tasks.Limits { cpu: :total(10s), memory: 1 << 28 }, () => {
-    subject = beam_file.read(input.utf8_lossy()) catch _ { return 0 }
-    report.write(solution.solve(subject) catch _ { return 0 }).size
+    description = beam_file.read(input.utf8_lossy()) catch _ { return 0 }
+    solved = solution.solve(description.beam) catch _ { return 0 }
+    report.write(solved, description.questions).size
   })
 }

@@ -90,21 +90,29 @@ pub fn Reader.stretch(edit self) -> Stretch {
   Stretch { start, end: @number() }
 }
 
-// Reads a size and its unit. Unless it's a short decimal, the nearest one has to follow it.
-pub fn Reader.size(edit self, unit: Str) -> Ratio {
+// Reads a value and its unit. Unless it's a short decimal, the nearest one has to follow it.
+pub fn Reader.value(edit self, unit: Str) -> Ratio {
   word = @word()
-  size = exact_number(word)
-  expect size.sign() >= 0
+  value = exact_number(word)
   @says(unit)
-  places = places_for(size)
+  places = places_for(value.abs())
   if word.has('/') or places_in(word) > places {
     @says("(about")
     bracketed = @word()
     rounded = bracketed.strip_suffix(")") else panic("the parenthesis isn't closed")
     expect places_in(rounded) == places
-    expect decimal(rounded).sub(size).abs().is_at_most(ten_to(-places).mul(fraction(1, 2)))
+    expect rounded.starts_with("-") == (value.sign() < 0)
+    miss = decimal(rounded.trim_prefix("-")).sub(value.abs())
+    expect miss.abs().is_at_most(ten_to(-places).mul(fraction(1, 2)))
   }
 
+  value
+}
+
+// The same, for a value that can't be negative.
+pub fn Reader.size(edit self, unit: Str) -> Ratio {
+  size = @value(unit)
+  expect size.sign() >= 0
   size
 }
 

@@ -1,15 +1,21 @@
 // Writes out a solved beam: the question, the working and the answers.
 import ./audit
 import ./beam { Beam, Load }
+import ./beam_file { Questions }
 import ./diagrams
 import ./notation { exact }
 import ./page { Page }
 import ./peak_report
+import ./place_report
 import ./solution { Solution }
 import ./steps
 import ./wording { direction, given, unit, worked }
 
-pub fn write(solved: Solution, shows_working: Bool = true) -> Text {
+pub fn write(
+  solved: Solution,
+  asked: Questions = Questions {},
+  shows_working: Bool = true,
+) -> Text {
   var out = Page()
   write_beam(edit out, solved.beam)
   surveys = peak_report.find(solved.answer)
@@ -20,6 +26,7 @@ pub fn write(solved: Solution, shows_working: Bool = true) -> Text {
 
   write_forces(edit out, solved)
   peak_report.write(edit out, solved, surveys)
+  place_report.write(edit out, solved, asked.places)
   out.text
 }
 

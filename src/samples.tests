@@ -1,13 +1,24 @@
 // Beams for the tests of several modules.
 import ./beam { Beam, Lump, Section, Spread, Stretch, Support }
-import ./beam_file
+import ./beam_file { Description }
 import ./ratio { Ratio }
+import ./report
+import ./solution
 
 // Reads a beam from lines that are separated by semicolons. Its stiffness is 1 unless they give
 // one.
-pub fn beam_of(lines: Str) -> Beam {
+pub fn beam_of(lines: Str) -> Beam { description_of(lines).beam }
+
+pub fn description_of(lines: Str) -> Description {
   stiffness = if lines.contains("stiffness") { "" } else { "\nstiffness 1" }
   beam_file.read(lines.replace(";", "\n") + stiffness) catch e { panic("{e.message}") }
+}
+
+// The report on those lines, without its working, or none if the beam could swing.
+pub fn answers_to(lines: Str) -> Text? {
+  description = description_of(lines)
+  solved = solution.solve(description.beam) catch _ { return none }
+  report.write(solved, description.questions, shows_working: false)
 }
 
 pub type Small = Int where -4 <= it <= 4
