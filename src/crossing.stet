@@ -94,7 +94,33 @@ pub fn Crossing.rational_root(self) -> Ratio? {
     leading = leading.mul(ratio.from_integer(coefficient.mul(leading).denominator))
   }
 
+  // Narrowing that far is costly, and most curves can be ruled out first.
+  cleared = @curve.normalized().scaled(leading).coefficients.map(each => each.numerator)
+  if primes.any(prime => rules_out_fractions(cleared, prime)) { return none }
   range = @narrowed(ratio.fraction(1, 2).div(leading))
   candidate = ratio.from_integer(range.high.mul(leading).floor()).div(leading)
   if range.low.is_at_most(candidate) and @curve.at(candidate).is_zero() { candidate } else { none }
+}
+
+type Prime = Int where 2 <= it <= 1000
+
+// Each has about one chance in three of ruling a curve out.
+const primes: List<Prime> = [101, 103, 107, 109, 113, 127, 131, 137, 139, 149, 151, 157, 163, 167]
+
+// A root that's a fraction is also a root modulo any prime that doesn't divide the leading
+// coefficient, since its denominator has an inverse there.
+fn rules_out_fractions(coefficients: [Integer], prime: Prime) -> Bool {
+  residues = coefficients.map(each => {
+    division = each.div_rem_floor(Integer.from_int(prime)) else panic("a prime isn't 0")
+    division.remainder.to_int() else panic("a remainder is below its divisor")
+  })
+
+  if residues.last() == 0 { return false }
+  for x in 0..prime {
+    var value = 0
+    for residue in reverse residues { value = (value * x + residue) % prime }
+    if value == 0 { return false }
+  }
+
+  true
 }

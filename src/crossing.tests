@@ -24,3 +24,19 @@ test "a fraction just outside the range isn't taken for the root" {
   curve = poly.of([whole(-2), whole(0), whole(1)]).mul(poly.shifted_power(whole(1), 1))
   expect Crossing(curve, fraction(5, 4), fraction(3, 2)).rational_root() is none
 }
+
+fn planted(root: Ratio, others: [i16]) -> Crossing {
+  // This factor is never 0, so the root is the only one.
+  other = poly.of(others.map(each => whole(each)))
+  factor = other.mul(other).add(poly.constant(whole(1)))
+  Crossing(poly.shifted_power(root, 1).mul(factor), root.sub(whole(1)), root.add(whole(2)))
+}
+
+test "no prime rules out a root that's a fraction" (top: i32, bottom: Positive, others: [i16; 3]) {
+  expect planted(fraction(top, bottom), others).rational_root() == fraction(top, bottom)
+}
+
+test "nor does one that divides its denominator" {
+  root = fraction(1, primes[each(0..14)])
+  expect planted(root, [each(0, 1, 2), 1]).rational_root() == root
+}

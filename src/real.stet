@@ -57,10 +57,7 @@ pub fn roots(curve: Poly, low: Ratio, high: Ratio) -> List<Real> {
     count = sign_changes(chain, next.low) - sign_changes(chain, next.high)
     if count == 0 { continue }
     if count == 1 and not curve.at(next.low).is_zero() {
-      range = Crossing(chain[0], next.low, next.high)
-      found.push(
-        if range.rational_root() is some(root) { :exact(root) } else { :irrational(range) }
-      )
+      found.push(root_in(Crossing(chain[0], next.low, next.high)))
     } else {
       middle = next.low.midway_to(next.high)
       waiting.push(Bounds { low: middle, high: next.high })
@@ -69,6 +66,11 @@ pub fn roots(curve: Poly, low: Ratio, high: Ratio) -> List<Real> {
   }
 
   found
+}
+
+// The range has to hold just one root, which isn't a repeated one.
+fn root_in(range: Crossing) -> Real {
+  if range.rational_root() is some(root) { :exact(root) } else { :irrational(range) }
 }
 
 fn sturm_chain(curve: Poly) -> List<Poly> {
@@ -96,13 +98,17 @@ pub fn value_at(curve: Poly, x: Real) -> Real {
   match x {
     :exact(number) => :exact(curve.at(number))
     :irrational(range) => {
-      possible = values_at_roots(curve, range.curve)
+      possible = values_at_roots(curve, range.curve).without_repeats()
       var width = first_width()
       loop {
         near = x.bounds(width).through(curve)
-        found = roots(possible, near.low, near.high)
-        if found.is_empty() { panic("the value is within its bounds") }
-        if found.size == 1 { return found[0] }
+        if near.low == near.high { return :exact(near.low) }
+
+        // If the gradient keeps one sign within these bounds, the value is the only root there.
+        if near.through(possible.derivative()).abs() is not none {
+          return root_in(Crossing(possible, near.low, near.high))
+        }
+
         width = next_width(width)
       }
     }
