@@ -187,3 +187,30 @@ Where bending is greatest
 =========================
   hogging  14 kN m
              at x = 6
+
+Span by span
+============
+Span A to B, from x = 0 to 6:
+  positive shear  11.5 kN
+                    at x = 0
+  negative shear  12.5 kN
+                    just left of x = 6
+  sagging moment  5.53125 kN m
+                    at x = 2.875
+  hogging moment  14 kN m
+                    at x = 6
+  sag             between 0.00226019 and 0.00226020 m
+                    at x between 2.864171 and 2.864172
+  lift            between 0.0000690101 and 0.0000690102 m
+                    at x between 5.760828 and 5.760829
+
+Overhang right of B, from x = 6 to 8:
+  positive shear  11 kN
+                    just right of x = 6
+  negative shear  none
+  sagging moment  none
+  hogging moment  14 kN m
+                    at x = 6
+  sag             0.0044 m
+                    at x = 8
+  lift            none

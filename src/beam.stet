@@ -35,6 +35,12 @@ pub data Lump { size: Ratio, at: Ratio }
 // A load per unit of length, which runs in a straight line from `first` to `last`.
 pub data Spread { stretch: Stretch, first: Ratio, last: Ratio }
 
+// A span between two neighboring supports, or an overhang from an outer one to a free end.
+pub data Span { stretch: Stretch, kind: SpanKind }
+
+// These hold the index of the support at the left end.
+pub type SpanKind = between(Size) | left_overhang | right_overhang(Size)
+
 pub fn Stretch.length(self) -> Ratio { @end.sub(@start) }
 pub fn Stretch.has(self, x: Ratio) -> Bool { @start.is_at_most(x) and x.is_at_most(@end) }
 pub fn Stretch.has_inside(self, x: Ratio) -> Bool { @start.is_below(x) and x.is_below(@end) }
@@ -52,6 +58,30 @@ pub fn Beam.plain_stretches(self) -> List<Stretch> {
   for section in @sections { places.extend([section.stretch.start, section.stretch.end]) }
   for load in @loads { places.append(load.places()) }
   stretches_between(places)
+}
+
+// The spans and overhangs, from left to right.
+pub fn Beam.spans(self) -> List<Span> {
+  require not @supports.is_empty()
+
+  var spans = List<Span>(), start = ratio.zero()
+  for i, support in @supports {
+    stretch = Stretch { start, end: support.at }
+    if i > 0 {
+      spans.push(Span { stretch, kind: :between(i - 1) })
+    } else if start.is_below(support.at) {
+      spans.push(Span { stretch, kind: :left_overhang })
+    }
+
+    start = support.at
+  }
+
+  if start.is_below(@length) {
+    stretch = Stretch { start, end: @length }
+    spans.push(Span { stretch, kind: :right_overhang(@supports.size - 1) })
+  }
+
+  spans
 }
 
 pub fn Load.places(self) -> List<Ratio> {

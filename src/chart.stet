@@ -63,7 +63,7 @@ fn mark(level: Int, reached: [Int], style: Style) -> u8 {
 fn samples(survey: Survey) -> List<Sample> {
   length = survey.curve[survey.curve.size - 1].stretch.end
   columns = List.filled_by(last_column + 1, i => length.mul(ratio.fraction(i, last_column)))
-  var points = copy survey.outline
+  var points = survey.outline()
   for segment in survey.curve {
     for x in columns.filter(column => segment.stretch.has_inside(column)) {
       points.push(Point { x, value: segment.formula.at(x) })

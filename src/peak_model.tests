@@ -162,3 +162,25 @@ fn touch(segment: Segment, x: Ratio, size: Number) -> Touch {
 pub fn bottom(curve: [Segment]) -> Top? {
   top(curve.map(each => Segment { ..each, formula: each.formula.neg() }))
 }
+
+// The same for a stretch of the curve. At an end where the curve jumps, the top is to one side.
+pub fn top_within(curve: [Segment], stretch: Stretch) -> Top? {
+  Top { size, spots } = try top(curve.filter(each => stretch.covers(each.stretch)))
+  Top {
+    size,
+    spots: spots.map(spot => match spot {
+      :at(:exactly(x)) if x == stretch.start and jumps(curve, x) => :just_right(x)
+      :at(:exactly(x)) if x == stretch.end and jumps(curve, x) => :just_left(x)
+      else => spot
+    }),
+  }
+}
+
+pub fn bottom_within(curve: [Segment], stretch: Stretch) -> Top? {
+  top_within(curve.map(each => Segment { ..each, formula: each.formula.neg() }), stretch)
+}
+
+pub fn jumps(curve: [Segment], x: Ratio) -> Bool {
+  sides = curve.filter(each => each.stretch.has(x)).map(each => each.formula.at(x))
+  sides.first() != sides.last()
+}

@@ -1,5 +1,6 @@
-// Writes out the greatest bending, shear and sag, and where they are.
+// Writes out the greatest bending, shear and sag, and where they are, for the beam and each span.
 import ./answer { Answer }
+import ./beam { Beam, Span }
 import ./notation { exact }
 import ./page { Page }
 import ./peaks { Peak, Peaks, Place, Segment, Survey }
@@ -17,26 +18,52 @@ pub fn find(found: Answer) -> Surveys {
   }
 }
 
+// The same, for one span or overhang alone.
+pub data SpanSurveys { span: Span, surveys: Surveys }
+
+pub fn Surveys.on(self, span: Span) -> SpanSurveys {
+  stretch = span.stretch
+  surveys = Surveys {
+    shear: @shear.part(stretch),
+    moment: @moment.part(stretch),
+    sag: @sag.part(stretch),
+  }
+
+  SpanSurveys { span, surveys }
+}
+
 pub fn write(edit out: Page, solved: Solution, found: Surveys) {
-  subject = solved.beam
-  (force, moment, length) = (unit(subject, :force), unit(subject, :moment), unit(subject, :length))
-  Surveys { shear, moment: bending, sag } = found
+  (bending, moment) = (found.moment, unit(solved.beam, :moment))
   out.heading("Peaks")
-  out.table(
-    [
-      rows("positive shear", shear.curve, shear.peaks.positive, force),
-      rows("negative shear", shear.curve, shear.peaks.negative, force),
-      rows("sagging moment", bending.curve, bending.peaks.positive, moment),
-      rows("hogging moment", bending.curve, bending.peaks.negative, moment),
-      rows("sag", sag.curve, sag.peaks.positive, length),
-      rows("lift", sag.curve, sag.peaks.negative, length),
-    ].flat_map(each => each)
-  )
+  out.table(six_peaks(solved.beam, found))
   out.paragraph("A number that's given as a range is irrational, and is sure to lie within it.")
   out.heading("Where bending is greatest")
   greatest = greatest_bending(bending.peaks)
   if greatest.is_empty() { out.line("The beam doesn't bend.") }
   out.table(greatest.flat_map(((name, peak)) => rows(name, bending.curve, peak, moment)))
+}
+
+pub fn write_spans(edit out: Page, subject: Beam, spans: [SpanSurveys]) {
+  if spans.size == 1 { return }
+  out.heading("Span by span")
+  for each in spans {
+    name = wording.span_name(each.span.kind)
+    out.paragraph("{name[..1].upper_ascii()}{name[1..]}, {wording.span(each.span.stretch)}:")
+    out.table(six_peaks(subject, each.surveys))
+  }
+}
+
+fn six_peaks(subject: Beam, found: Surveys) -> List<List<Text>> {
+  (force, moment, length) = (unit(subject, :force), unit(subject, :moment), unit(subject, :length))
+  Surveys { shear, moment: bending, sag } = found
+  [
+    rows("positive shear", shear.curve, shear.peaks.positive, force),
+    rows("negative shear", shear.curve, shear.peaks.negative, force),
+    rows("sagging moment", bending.curve, bending.peaks.positive, moment),
+    rows("hogging moment", bending.curve, bending.peaks.negative, moment),
+    rows("sag", sag.curve, sag.peaks.positive, length),
+    rows("lift", sag.curve, sag.peaks.negative, length),
+  ].flat_map(each => each)
 }
 
 // Sagging, hogging, or both if they tie.

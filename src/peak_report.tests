@@ -3,7 +3,7 @@ import ./peak_model { Number, Spot, Top, is_close }
 import ./ratio { Ratio }
 import ./reading { Reader, section }
 import ./report
-import ./samples { Exponent, Pairing, Plan, beam_of }
+import ./samples { Exponent, Pairing, Plan, answers_to, beam_of, named_spans }
 import ./solution
 
 fn written(lines: Str) -> Text {
@@ -95,7 +95,7 @@ fn height(top: Top?) -> Ratio {
   if top is some(found) { found.size.value() } else { ratio.zero() }
 }
 
-// Reads the last two sections of the whole report, and compares every word with the model.
+// Reads the sections on peaks from the whole report, and compares every word with the model.
 fn check_report(subject: Beam) {
   solved = solution.solve(subject) catch _ { return }
   printed = report.write(solved)
@@ -122,6 +122,24 @@ fn check_report(subject: Beam) {
   }
 
   expect text.is_done()
+
+  text = Reader(section(printed, "Span by span").map(line => line.trim_suffix(":")))
+  spans = named_spans(subject)
+  for (name, stretch) in spans {
+    if spans.size == 1 { break }
+    text.says("{name.replace("span", "Span").replace("overhang", "Overhang")},")
+    expect text.stretch() == stretch
+    for (above, below, curve, units) in [
+      ("positive shear", "negative shear", shears, force),
+      ("sagging moment", "hogging moment", moments, moment),
+      ("sag", "lift", sags, length),
+    ] {
+      check_peak(edit text, above, peak_model.top_within(curve, stretch), units)
+      check_peak(edit text, below, peak_model.bottom_within(curve, stretch), units)
+    }
+  }
+
+  expect text.is_done()
 }
 
 test "the printed peaks are the model's, however large or small" (plan: Plan, exponent: Exponent) {
@@ -139,4 +157,37 @@ test "sagging and hogging can tie at irrational places" {
       + "at x between 1.577350 and 1.577351 "
       + "hogging between 0.0641500 and 0.0641501 at x between 0.422649 and 0.422650"
   check_report(beam_of(lines))
+}
+
+test "a span has its own side of a jump at a support, and a hinge doesn't divide it" {
+  lines = "length 5; fixed at 1; hinge at 3; spring 1 at 5; point 1 at 0; point 2 at 3"
+  expect section(answers_to(lines) else "", "Span by span").join("\n") == """
+    Overhang left of A, from x = 0 to 1:
+      positive shear  none
+      negative shear  1
+                        all the way from x = 0 to 1
+      sagging moment  none
+      hogging moment  1
+                        just left of x = 1
+      sag             1/3 (about 0.333333)
+                        at x = 0
+      lift            none
+
+    Span A to B, from x = 1 to 5:
+      positive shear  2
+                        all the way from x = 1 to 3
+      negative shear  none
+      sagging moment  none
+      hogging moment  4
+                        just right of x = 1
+      sag             16/3 (about 5.333333)
+                        at x = 3
+      lift            none
+    """
+}
+
+test "there's no section for a span or overhang that's the whole beam" {
+  held =
+    each("fixed at 0", "fixed at 4", "pin at 0; spring 1 at 4", "fixed at 0; hinge at 2; pin at 4")
+  expect answers_to("length 4; point 1 at 1; {held}") is some(text) and not text.contains("Span")
 }

@@ -30,12 +30,11 @@ pub data Peaks { positive: Peak?, negative: Peak? }
 
 pub data Point { x: Ratio, value: Ratio }
 
-// A curve, and what was found out about it. The outline has both ends of each stretch, and a point
-// at or within a hair of each place where the curve turns.
+// A curve, and what was found out about it.
 pub type Survey {
   pub readonly curve: List<Segment>,
-  pub readonly outline: List<Point>,
   pub readonly peaks: Peaks,
+  candidates: List<List<Candidate>>,  // for each segment
 }
 
 // A place where the curve might be highest, with rough bounds on its value there.
@@ -44,14 +43,34 @@ type Candidate { place: Place, x: Real, near: Bounds, formula: Poly, value: Boun
 pub fn survey(take curve: List<Segment>) -> Survey {
   require not curve.is_empty()
 
-  whole = Stretch { start: curve[0].stretch.start, end: curve[curve.size - 1].stretch.end }
-  found = curve.flat_map(segment => candidates(segment))
-  peaks = Peaks {
-    positive: highest(found, whole),
-    negative: highest(found.map(candidate => candidate.upside_down()), whole),
-  }
+  ends = [curve[0].stretch.start, curve[curve.size - 1].stretch.end]
+  found = curve.map(segment => candidates(segment))
+  Survey { curve, peaks: peaks_among(found, ends), candidates: found }
+}
 
-  Survey { curve, outline: found.flat_map(candidate => candidate.points()), peaks }
+// The survey of one stretch of the curve, which has to start and end where segments do. Where the
+// curve jumps at an end of the stretch, only the side within it counts.
+pub fn Survey.part(self, stretch: Stretch) -> Survey {
+  first = @curve.partition_point(segment => segment.stretch.start.is_below(stretch.start))
+  end = @curve.partition_point(segment => segment.stretch.start.is_below(stretch.end))
+  if end - first == @curve.size { return self }
+  smooth_ends = [stretch.start, stretch.end].filter(x => value_at(@curve, x) is :single(_))
+  found = @candidates[first..end]
+  Survey { curve: @curve[first..end], peaks: peaks_among(found, smooth_ends), candidates: found }
+}
+
+// Both ends of each stretch, and a point at or within a hair of each place where the curve turns.
+pub fn Survey.outline(self) -> List<Point> {
+  @candidates.flat_map(found => found.flat_map(candidate => candidate.points()))
+}
+
+// A peak at one of `smooth_ends` is "at" it, and not just to one side.
+fn peaks_among(by_segment: [List<Candidate>], smooth_ends: [Ratio]) -> Peaks {
+  found = by_segment.flat_map(each => each)
+  Peaks {
+    positive: highest(found, smooth_ends),
+    negative: highest(found.map(candidate => candidate.upside_down()), smooth_ends),
+  }
 }
 
 // A polynomial is highest and lowest at an end of its stretch, or where it's level.
@@ -86,7 +105,7 @@ fn Candidate.points(self) -> List<Point> {
   places.map(x => Point { x, value: @formula.at(x) })
 }
 
-fn highest(found: [Candidate], whole: Stretch) -> Peak? {
+fn highest(found: [Candidate], smooth_ends: [Ratio]) -> Peak? {
   // An exact value is costly, so it's only worked out where the bounds leave a chance.
   var reached = ratio.zero()
   for candidate in found { reached = ratio.higher(reached, candidate.value.low) }
@@ -100,22 +119,21 @@ fn highest(found: [Candidate], whole: Stretch) -> Peak? {
       places.clear()
     }
 
-    if order >= 0 { add_place(edit places, candidate.place, whole) }
+    if order >= 0 { add_place(edit places, candidate.place, smooth_ends) }
   }
 
   if size == :exact(ratio.zero()) { none } else { Peak { size, places } }
 }
 
 // Adds a place to the right of the others, and joins it to the last one if they touch.
-fn add_place(edit places: List<Place>, place: Place, whole: Stretch) {
+fn add_place(edit places: List<Place>, place: Place, smooth_ends: [Ratio]) {
   if places.last() is some(last) and joined(last, place) is some(both) {
     places[places.size - 1] = both
     return
   }
 
   places.push(match place {
-    :just_right(x) if x == whole.start => :at(:exact(x))
-    :just_left(x) if x == whole.end => :at(:exact(x))
+    :just_left(x) | :just_right(x) if smooth_ends.has(x) => :at(:exact(x))
     else => place
   })
 }

@@ -26,6 +26,8 @@ pub fn write(
 
   write_forces(edit out, solved)
   peak_report.write(edit out, solved, surveys)
+  spans = solved.beam.spans().map(span => surveys.on(span))
+  peak_report.write_spans(edit out, solved.beam, spans)
   place_report.write(edit out, solved, asked.places)
   out.text
 }

@@ -77,6 +77,22 @@ pub fn Plan.text(self, exponent: Exponent = 0) -> Text {
   lines.join("\n")
 }
 
+// Each span and overhang, from the left, with the name that a report should give it.
+pub fn named_spans(subject: Beam) -> List<(Text, Stretch)> {
+  places = subject.supports.map(support => support.at)
+  beam.stretches_between(places + [ratio.zero(), subject.length]).map(stretch => {
+    (left, right) = (places.find(stretch.start), places.find(stretch.end))
+    name = match (left.map(i => Char(u8(65 + i))), right.map(i => Char(u8(65 + i)))) {
+      (some(first), some(second)) => "span {first} to {second}"
+      (none, some(outer)) => "overhang left of {outer}"
+      (some(outer), none) => "overhang right of {outer}"
+      (none, none) => panic("the beam has a support")
+    }
+
+    (name, stretch)
+  })
+}
+
 // A beam drawn at random hardly ever has two peaks that tie. One that's made of two halves does.
 pub type Pairing =
   | mirrored  // each peak has a twin

@@ -1,5 +1,5 @@
 // The names, units and phrases that the parts of a report share.
-import ./beam { Beam, Stretch }
+import ./beam { Beam, SpanKind, Stretch }
 import ./notation
 import ./ratio { Ratio }
 
@@ -9,6 +9,12 @@ pub type Quantity = length | force | moment | spread | stiffness
 pub fn letter(index: Size) -> Text {
   last = Char(u8(Int('A') + index % 26))
   if index < 26 { "{last}" } else { "{letter(index / 26 - 1)}{last}" }
+}
+
+pub table span_name(kind: SpanKind) -> Text {
+  :between(left)        => "span {letter(left)} to {letter(left + 1)}"
+  :left_overhang        => "overhang left of {letter(0)}"
+  :right_overhang(last) => "overhang right of {letter(last)}"
 }
 
 // The unit, with a space before it, or nothing if the beam has no units.
