@@ -214,3 +214,8 @@ Overhang right of B, from x = 6 to 8:
   sag             0.0044 m
                     at x = 8
   lift            none
+
+Where bending changes sign
+==========================
+  hogging to sagging  at x between 1.211983 and 1.211984
+  sagging to hogging  at x between 4.538016 and 4.538017

@@ -3,6 +3,7 @@
 import big { Integer }
 import ./beam { Stretch }
 import ./peaks { Segment }
+import ./poly
 import ./ratio { Ratio }
 
 // Values tie if they agree to this many bits, and each is worked out to many more.
@@ -105,6 +106,16 @@ fn turns(segment: Segment) -> List<Turn> {
     }
   }
 
+  found
+}
+
+// Places strictly inside the stretch, in order, among which are all where the curve changes sign.
+pub fn zeros(segment: Segment) -> List<Number> {
+  terms = segment.formula.coefficients
+  raised = List.filled_by(terms.size, i => terms[i].div(ratio.whole(i + 1)))
+  var found =
+    turns(Segment { ..segment, formula: poly.of([ratio.zero()] + raised) }).map(turn => turn.x)
+  found.dedup()
   found
 }
 

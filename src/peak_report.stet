@@ -96,7 +96,7 @@ fn size_text(curve: [Segment], peak: Peak, unit_text: Str) -> Text {
   turning.size(curve, x) + unit_text
 }
 
-fn place_text(curve: [Segment], place: Place) -> Text {
+pub fn place_text(curve: [Segment], place: Place) -> Text {
   match place {
     :at(:exact(x)) => "at x = {wording.worked(x, "")}"
     :at(:irrational(x)) => "at x {turning.place(curve, x)}"

@@ -183,6 +183,7 @@ test "a span has its own side of a jump at a support, and a hinge doesn't divide
       sag             16/3 (about 5.333333)
                         at x = 3
       lift            none
+
     """
 }
 

@@ -7,6 +7,7 @@ import ./notation { exact }
 import ./page { Page }
 import ./peak_report
 import ./place_report
+import ./sign_report
 import ./solution { Solution }
 import ./steps
 import ./wording { direction, given, unit, worked }
@@ -28,6 +29,7 @@ pub fn write(
   peak_report.write(edit out, solved, surveys)
   spans = solved.beam.spans().map(span => surveys.on(span))
   peak_report.write_spans(edit out, solved.beam, spans)
+  sign_report.write(edit out, solved.answer)
   place_report.write(edit out, solved, asked.places)
   out.text
 }
