@@ -15,3 +15,4 @@ point 20 at 10
 couple 15 at 16
 
 ask at 8
+limit 360

@@ -10,6 +10,7 @@ pub data Description { beam: Beam, questions: Questions }
 
 pub data Questions {
   places: List<Ratio> = [],  // on the beam, from left to right, and each only once
+  limit: Ratio? = none,      // above 0: a span may move its length divided by this
 }
 
 pub data Mistake { line: Int?, message: Text }
@@ -30,6 +31,7 @@ table Keyword | example: Str {
   couple      | "'couple 5 at 3'"
   spread      | "'spread 2 from 0 to 6' or 'spread 0 to 4 from 0 to 6'"
   ask         | "'ask at 3'"
+  limit       | "'limit 360'"
 }
 
 type Entry =
@@ -41,6 +43,7 @@ type Entry =
   | hinge(Ratio)
   | load(Load)
   | ask(Ratio)
+  | limit(Ratio)
 
 pub fn read(text: Str) -> Description {
   var entries = List<(Int, Entry)>()
@@ -63,7 +66,7 @@ pub fn read(text: Str) -> Description {
   }
 
   subject = draft.finish() catch e { fail Mistake { line: none, message: e.message } }
-  questions = Questions { places: ratio.sorted_distinct(draft.asked) }
+  questions = Questions { places: ratio.sorted_distinct(draft.asked), limit: draft.limit }
   Description { beam: subject, questions }
 }
 
@@ -101,6 +104,7 @@ fn read_entry(words: [Str]) -> Entry {
     (:spread, [size, "from", start, "to", end]) => spread(size, size, start, end)
     (:spread, [first, "to", last, "from", start, "to", end]) => spread(first, last, start, end)
     (:ask, ["at", x]) => :ask(number(x))
+    (:limit, [value]) => :limit(positive(value, "the limit"))
     else => complain("write this line like {keyword.example}")
   }
 }
@@ -141,6 +145,7 @@ type Draft {
   hinges: List<Ratio> = [],
   loads: List<Load> = [],
   asked: List<Ratio> = [],
+  limit: Ratio? = none,
 }
 
 fn Draft.add(edit self, entry: Entry) {
@@ -164,6 +169,10 @@ fn Draft.add(edit self, entry: Entry) {
     :ask(at) => {
       @check_on_beam([at])
       @asked.push(at)
+    }
+    :limit(limit) => {
+      if @limit is not none { complain("the limit is already given") }
+      @limit = limit
     }
   }
 }

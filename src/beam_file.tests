@@ -19,13 +19,14 @@ test "every kind of line is read, in any order" {
     spread 2 from 0 to 6
     spread 0 to 4 from 6 to 10
     ask at 10
+    limit 360
     ask at 3
     ask at 6/2
     stiffness 100
     units kN m
     length 10
     """
-  expect read(text).questions == Questions { places: [whole(3), whole(10)] }
+  expect read(text).questions == Questions { places: [whole(3), whole(10)], limit: whole(360) }
   expect read(text).beam == Beam {
     length: whole(10),
     units: Units { force: "kN", length: "m" },
@@ -87,6 +88,10 @@ test "a mistake is reported with its line" {
     ("length 4; couple 1 at 2; hinge at 2", "3: a couple can't be at a hinge"),
     ("ask at 4.5; length 4", "1: 4.5 is off the beam"),
     ("length 4; ask at 0; ask at -1e-99", "3: -0.000"),
+    ("length 4; limit 0", "2: the limit has to be above 0"),
+    ("length 4; limit -360", "2: the limit has to be above 0"),
+    ("limit 360; length 4; limit 360", "3: the limit is already given"),
+    ("length 4; limit 1 in 360", "2: write this line like 'limit 360'"),
     ("length 4; ask 3", "2: write this line like 'ask at 3'"),
     ("length 4; stiffness 1 from 0 to 2; stiffness 2 from 2 to 4", "accepted"),
   )

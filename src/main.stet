@@ -26,6 +26,7 @@ import ./wording
 // spread 0 to 4 from 0 to 6    # rising from 0 to 4
 // couple 5 at 3                # clockwise
 // ask at 3                     # give the shear, moment, slope and sag there
+// limit 360                    # check each span's sag against 1 in 360
 //
 // A number may be written as 2.5, 10/3 or 2e4.
 data Options {

@@ -54,6 +54,8 @@ test "a missing file exits with 2, and the help shows how to describe a beam" wi
     expect run_command("x")
       == CommandResult { exit_code: 2, stderr: "beams: \"x\": no such file or folder\n" }
     expect run_command("--help").stdout.contains("\nspread 2 from 0 to 6  ")
+    expect run_command("--help").stdout.contains("\nask at 3  ")
+    expect run_command("--help").stdout.contains("\nlimit 360  ")
   })
 }
 
@@ -113,5 +115,31 @@ test "a damaged description neither crashes nor hangs" (position: u16, new_byte:
     description = beam_file.read(input.utf8_lossy()) catch _ { return 0 }
     solved = solution.solve(description.beam) catch _ { return 0 }
     report.write(solved, description.questions).size
+  })
+}
+
+type Limit = Int where 1 <= it <= 1000
+
+test "ask and limit lines add their own sections, and change nothing else" (
+  plan: Plan,
+  sixths: [u8; 2],
+  limit: Limit,
+) with scenarios {
+  with_tool(() => {
+    places = sixths.map(each => Int(each) % (2 * plan.thirds_at(plan.last) + 1))
+    asks = "ask at {places[0]}/6\n{plan.text()}\nask at {places[1]}/6"
+    plain = run_command("", input: plan.text())
+    asked = run_command("", input: asks)
+    limited = run_command("", input: "limit {limit}\n{plan.text()}")
+    both = run_command("", input: "limit {limit}\n{asks}")
+    if plain.exit_code != 0 {
+      expect asked == plain and limited == plain and both == plain
+      return
+    }
+
+    verdicts = limited.stdout.strip_prefix(plain.stdout) else ""
+    expect asked.stdout.starts_with("{plain.stdout}\nAt chosen places\n")
+    expect verdicts.starts_with("\nSag limit of 1 in {limit}\n")
+    expect both == CommandResult { stdout: asked.stdout + verdicts }
   })
 }

@@ -90,7 +90,7 @@ fn rows(name: Str, curve: [Segment], found: Peak?, unit_text: Str) -> List<List<
   lines
 }
 
-fn size_text(curve: [Segment], peak: Peak, unit_text: Str) -> Text {
+pub fn size_text(curve: [Segment], peak: Peak, unit_text: Str) -> Text {
   if peak.size is :exact(number) { return wording.worked(number, unit_text) }
   :at(:irrational(x)) = peak.places[0] else panic("a curve's value at a fraction is a fraction")
   turning.size(curve, x) + unit_text

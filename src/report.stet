@@ -3,6 +3,7 @@ import ./audit
 import ./beam { Beam, Load }
 import ./beam_file { Questions }
 import ./diagrams
+import ./limit_report
 import ./notation { exact }
 import ./page { Page }
 import ./peak_report
@@ -31,6 +32,7 @@ pub fn write(
   peak_report.write_spans(edit out, solved.beam, spans)
   sign_report.write(edit out, solved.answer)
   place_report.write(edit out, solved, asked.places)
+  if asked.limit is some(limit) { limit_report.write(edit out, solved.beam, spans, limit) }
   out.text
 }
 
