@@ -143,3 +143,36 @@ test "ask and limit lines add their own sections, and change nothing else" (
     expect both == CommandResult { stdout: asked.stdout + verdicts }
   })
 }
+
+const keys = embed "../examples/keys/"
+
+fn key_file(wanted: Str) -> Str {
+  found = keys.first_where(((name, _)) => name == wanted) else panic("there's no {wanted}")
+  found.1.utf8() else panic("it's text")
+}
+
+test "the owner's answer keys" with scenarios {
+  (name, arguments) = each(
+    ("at_the_limit", ""),
+    ("joist", "joist.beam --answers"),
+    ("short_span", "--answers"),
+    ("hinged", "--answers"),
+    ("no_moment", "--answers"),
+    ("close_call", "--answers"),
+  )
+  described = key_file("{name}.beam")
+  input = if name == "joist" { "" } else { described }
+  scenarios.run(main, autostart: false, files: [("joist.beam", key_file("joist.beam"))], () => {
+    expect run_command(arguments, input: input) == CommandResult { stdout: key_file("{name}.txt") }
+  })
+}
+
+test "a question that's a mistake is refused on its line" with scenarios {
+  with_tool(() => {
+    simple = "length 6\nstiffness 1\npin at 0\nroller at 6"
+    expect run_command("", input: "{simple}\nask at 6\nask at 6.5\n")
+      == refusal("line 6: 6.5 is off the beam, which runs from 0 to 6")
+    expect run_command("--answers", input: "{simple}\nlimit 360\npoint 1 at 2\nlimit 360\n")
+      == refusal("line 7: the limit is already given")
+  })
+}
