@@ -192,6 +192,13 @@ pub proof fn sum_of_fraction(total: Ratio, a: Ratio, top: Int, bottom: Int, b: R
   claim total.is_fraction(top * b.bottom() + b.top() * bottom, bottom * b.bottom())
 }
 
+// Nor does a quotient.
+pub proof fn quotient_of_fraction(quotient: Ratio, a: Ratio, top: Int, bottom: Int, b: Ratio) {
+  require a.is_fraction(top, bottom)
+  require quotient.is_fraction(a.top() * b.bottom(), a.bottom() * b.top())
+  claim quotient.is_fraction(top * b.bottom(), bottom * b.top())
+}
+
 pub proof fn product_is_zero(a: Int, b: Int) { claim (a * b == 0) == (a == 0 or b == 0) }
 
 pub proof fn same_fraction(number: Ratio, top: Int, bottom: Int, new_top: Int, new_bottom: Int) {

@@ -3,7 +3,7 @@
 import ./bounds { Bounds }
 import ./crossing { Crossing }
 import ./poly { Poly }
-import ./ratio { Ratio }
+import ./ratio { Ratio, in_order }
 
 // An irrational number is the only root of its curve in its range, and isn't a repeated one.
 pub type Real = exact(Ratio) | irrational(Crossing)
@@ -24,8 +24,31 @@ pub fn Real.bounds(self, width: Ratio) -> Bounds {
 pub fn first_width() -> Ratio { ratio.fraction(1, 1 << 20) }
 pub fn next_width(width: Ratio) -> Ratio { width.mul(width) }
 
+// An irrational number is known to be on one side of a fraction if some range around it is.
+pub spec fn Real.is_at_most(self, number: Ratio) -> Bool {
+  match self {
+    :exact(value) => in_order(value, number)
+    :irrational(range) => any near: Crossing {
+      near.is_within(range) and in_order(near.high, number)
+    }
+  }
+}
+
+pub spec fn Real.is_above(self, number: Ratio) -> Bool {
+  match self {
+    :exact(value) => not in_order(value, number)
+    :irrational(range) => any near: Crossing {
+      near.is_within(range) and not in_order(near.low, number)
+    }
+  }
+}
+
 // Returns -1, 0 or 1, as this number is below, equal to or above the other.
 pub fn Real.compare(self, other: Real) -> Int {
+  claim if other is :exact(number) {
+    if result <= 0 { @is_at_most(number) } else { @is_above(number) }
+  }
+
   if @equals(other) { return 0 }
   var width = first_width()
   loop {

@@ -15,9 +15,15 @@ type Run { segment: Segment, start: Real, is_positive: Bool }
 
 // The changes from left to right.
 pub fn changes(curve: [Segment]) -> List<Change> {
+  // Two changes in a row never go the same way, which would mean that one was missed between them.
+  claim every i in 1..result.size { result[i].to_positive != result[i - 1].to_positive }
+
   all = curve.flat_map(segment => runs(segment))
   var found = List<Change>()
   for i, run in all {
+    invariant if found.last() is some(last) { i > 0 and last.to_positive == all[i - 1].is_positive }
+    invariant every j in 1..found.size { found[j].to_positive != found[j - 1].to_positive }
+
     if i > 0 and run.is_positive != all[i - 1].is_positive {
       found.push(Change { to_positive: run.is_positive, passage: passage(all[i - 1], run) })
     }
