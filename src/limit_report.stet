@@ -8,6 +8,8 @@ import ./sag_limit
 import ./wording { worked }
 
 pub fn write(edit out: Page, subject: Beam, spans: [SpanSurveys], limit: Ratio) {
+  claim out.text.starts_with((old out).text)
+
   length = wording.unit(subject, :length)
   var rows = List<List<Text>>(), all_pass = true
   for each in spans {

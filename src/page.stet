@@ -4,6 +4,8 @@ import unicode
 const width = 80
 
 pub type Page { pub readonly text: Text = "" }
+  // What has been written stays as it is.
+  claim every method { @text.starts_with(old @text) }
 
 pub fn Page.new() -> Page { Page {} }
 

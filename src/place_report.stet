@@ -7,6 +7,8 @@ import ./solution { Solution }
 import ./wording { unit, worked }
 
 pub fn write(edit out: Page, solved: Solution, places: [Ratio]) {
+  claim out.text.starts_with((old out).text)
+
   if places.is_empty() { return }
   curves = [
     ("shear", solved.answer.curve(piece => piece.shear), unit(solved.beam, :force)),

@@ -6,7 +6,7 @@ import ./diagrams
 import ./limit_report
 import ./notation { exact }
 import ./page { Page }
-import ./peak_report
+import ./peak_report { SpanSurveys }
 import ./place_report
 import ./sign_report
 import ./solution { Solution }
@@ -18,6 +18,18 @@ pub fn write(
   asked: Questions = Questions {},
   shows_working: Bool = true,
 ) -> Text {
+  // Whatever is asked only adds to the end of the report.
+  claim result.starts_with(without_questions(solved, shows_working).0.text)
+
+  (page, spans) = without_questions(solved, shows_working)
+  var out = page
+  place_report.write(edit out, solved, asked.places)
+  if asked.limit is some(limit) { limit_report.write(edit out, solved.beam, spans, limit) }
+  out.text
+}
+
+// Also returns each span's peaks, since they're costly to find again.
+fn without_questions(solved: Solution, shows_working: Bool) -> (Page, List<SpanSurveys>) {
   var out = Page()
   write_beam(edit out, solved.beam)
   surveys = peak_report.find(solved.answer)
@@ -31,9 +43,7 @@ pub fn write(
   spans = solved.beam.spans().map(span => surveys.on(span))
   peak_report.write_spans(edit out, solved.beam, spans)
   sign_report.write(edit out, solved.answer)
-  place_report.write(edit out, solved, asked.places)
-  if asked.limit is some(limit) { limit_report.write(edit out, solved.beam, spans, limit) }
-  out.text
+  (out, spans)
 }
 
 fn write_beam(edit out: Page, subject: Beam) {
