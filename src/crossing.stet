@@ -36,6 +36,8 @@ fn Crossing.cut(edit self, x: Ratio) {
   }
 
   if not (@low.is_below(x) and x.is_below(@high)) { return }
+
+  // x is inside this range, and so inside any that holds it.
   prove every outer: Crossing {
     if @is_within(outer) {
       ratio.in_order(outer.low, x) and ratio.in_order(x, outer.high)

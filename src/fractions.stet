@@ -66,6 +66,8 @@ pub proof fn multiple_is_between(
   multiplying_keeps_or_turns_order(low, number, factor)
   multiplying_keeps_or_turns_order(number, high, factor)
   (under, over) = if factor.top >= 0 { (low, high) } else { (high, low) }
+
+  // One end's multiple is between `least` and the number's.
   is_transitive(least, under.times(factor), number.times(factor))
 
   // And the same from above.

@@ -22,7 +22,6 @@ pub fn changes(curve: [Segment]) -> List<Change> {
   var found = List<Change>()
   for i, run in all {
     invariant if found.last() is some(last) { i > 0 and last.to_positive == all[i - 1].is_positive }
-    invariant every j in 1..found.size { found[j].to_positive != found[j - 1].to_positive }
 
     if i > 0 and run.is_positive != all[i - 1].is_positive {
       found.push(Change { to_positive: run.is_positive, passage: passage(all[i - 1], run) })

@@ -16,6 +16,7 @@ proof fn ends_exactly(text: [u8], number: Ratio, read: Digits) {
     < (read.units + 1) * number.bottom()
   claim is_exactly(text, number)
 
+  // The bottom divides the power of ten, so rounding down lost nothing.
   times = big.power(10, read.places) / number.bottom()
   prove read.units == number.top() * times
 }
