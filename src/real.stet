@@ -93,6 +93,8 @@ pub fn roots(curve: Poly, low: Ratio, high: Ratio) -> List<Real> {
 
 // The range has to hold just one root, which isn't a repeated one.
 fn root_in(range: Crossing) -> Real {
+  // This spares a long search for the moment's root at a pin or a hinge.
+  if range.curve.at(range.high).is_zero() { return :exact(range.high) }
   if range.rational_root() is some(root) { :exact(root) } else { :irrational(range) }
 }
 
