@@ -16,10 +16,21 @@ section() {
 {
   printf 'length 300\nstiffness 1\nspread 1 from 0 to 300\n'
   seq 0 300 | sed 's/^/pin at /'
+  seq 0 300 | sed 's/^/ask at /'
+  echo 'limit 360'
 } | "$PROGRAM" > spans
 grep -q '^  A at x = 0 .*(about 0.394338) up$' spans
 grep -q '^  KO at x = 300 .*(about 0.394338) up$' spans
 [ "$(section 'Span by span' spans | grep -c '^Span ')" = 300 ]
+
+# The moment changes sign on both sides of each inner support, and no support gives.
+[ "$(section 'Where bending changes sign' spans | wc -l)" -eq 598 ]
+[ "$(section 'At chosen places' spans | grep -c '^  sag  *0$')" = 301 ]
+
+# Far from the ends a span sags by 1/384, as if it were built in. An end span sags much more.
+grep -q '^  span ET to EU  *passes$' spans
+grep -q '^  span A to B  *fails$' spans
+[ "$(tail -n 1 spans)" = 'The beam fails.' ]
 
 # A hundred spans that are built in at both ends all sag alike, at irrational places.
 {
