@@ -49,8 +49,8 @@ None.
   "just right" of the support. Where the curve doesn't jump, the peak is "at" the support.
 - A moment that reaches 0 and goes back hasn't changed sign, even at a hinge, and nor has one that
   starts or ends at 0.
-- A change of sign is "all the way" along a stretch where the moment is 0, even if it jumps at an end
-  of that stretch. Otherwise it's "in a jump" if the moment jumps there, even from 0 or to 0.
+- A change of sign is "all the way" along a stretch where the moment is 0, even if it jumps at an
+  end of that stretch. Otherwise it's "in a jump" if the moment jumps there, even from 0 or to 0.
 - Each place that's asked for is given once, from the left, with values signed as in step 5. A value
   that jumps is given "just left" and then "just right". At an end, only the beam's side is given.
 - The place of a jump, a place that's asked for and the limit are written exactly, with no "about".
