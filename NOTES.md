@@ -1,7 +1,13 @@
 # Notes
 
 ## Open questions about the spec
-None.
+- Is "Greatest bending stress" meant to be the greatest anywhere on the beam? The ticket divides the
+  greatest moment by the modulus at that place. Where the modulus steps, a weaker stretch can have
+  more stress under less moment, and that sum would then break rule 5 and make the beam look safer
+  than it is. So the program gives the greatest stress anywhere, with every place that ties. On all
+  other beams that's the ticket's sum. For example, take a 6 m simple span under 2 kN/m, with
+  `modulus 0.0002` and `modulus 0.0006 from 1 to 5`. The sum gives 15000 kN/m^2 at x = 3, but the
+  program gives 25000, just left of x = 1 and just right of x = 5.
 
 ## Rules that must always hold
 1. The support forces balance all the loads and all their turning effects, exactly.
@@ -17,6 +23,8 @@ None.
 8. A span or overhang passes a sag limit just when no place on it moves more than it may.
 9. Every change of sign of the bending moment is listed, and nothing else is.
 10. `ask` and `limit` lines change nothing in the report but their own sections.
+11. `modulus` lines change nothing in the report but their own rows and section.
+12. A stress is worked from the true moment, and not from its printed digits.
 
 ## Other rules that a user would notice
 - A beam on rollers alone is solved, since no load pushes along it. A pin and a roller give the same
@@ -27,7 +35,7 @@ None.
 - A fixed support or a couple right at a hinge is refused, since it could act on either side. A pin,
   a roller, a spring or a point load there is fine.
 - Two supports or two hinges in one place are refused, and so are a hinge at an end, anything off
-  the beam, and two stretches of stiffness that overlap. Loads that overlap add up.
+  the beam, and two stretches of stiffness, or of modulus, that overlap. Loads that overlap add up.
 - A support pulls down as readily as it pushes up, so the beam never lifts off one. There's no
   warning when one pulls down.
 - The beam has no weight of its own, and sags only by bending, with the usual small-slope theory.
@@ -60,3 +68,8 @@ None.
 - The beam passes if all its spans and overhangs do. One that fails still exits with 0.
 - A limit that isn't above 0, or a second limit, is a mistake on its line.
 - `--answers` leaves out the five steps and the diagrams, and changes nothing else.
+- A stiffness or a modulus that isn't above 0, or a second one for the whole beam, is a mistake on
+  its line. If either is missing from several stretches, the refusal names the leftmost.
+- At a step in the modulus the weaker side counts, as "just left" or "just right". If the moment
+  jumps there too, each side's moment is divided by that side's own modulus.
+- If sagging and hogging tie for the greatest stress, both are named.
