@@ -46,6 +46,11 @@ pub fn Stretch.has(self, x: Ratio) -> Bool { @start.is_at_most(x) and x.is_at_mo
 pub fn Stretch.has_inside(self, x: Ratio) -> Bool { @start.is_below(x) and x.is_below(@end) }
 pub fn Stretch.covers(self, other: Stretch) -> Bool { @has(other.start) and @has(other.end) }
 
+// Two stretches that only touch don't overlap.
+pub fn Stretch.overlaps(self, other: Stretch) -> Bool {
+  @start.is_below(other.end) and other.start.is_below(@end)
+}
+
 // The stretches between neighboring places, which may be given in any order and more than once.
 pub fn stretches_between(take places: List<Ratio>) -> List<Stretch> {
   cuts = ratio.sorted_distinct(places)

@@ -37,8 +37,7 @@ table Keyword | example: Str {
 type Entry =
   | length(Ratio)
   | units(Units)
-  | stiffness(Ratio)
-  | section(Section)
+  | stiffness(Ratio, Stretch?)
   | support(Support)
   | hinge(Ratio)
   | load(Load)
@@ -91,9 +90,9 @@ fn read_entry(words: [Str]) -> Entry {
   match (keyword, words[1..]) {
     (:length, [length]) => :length(positive(length, "the length"))
     (:units, [force, length]) => :units(Units { force: label(force), length: label(length) })
-    (:stiffness, [value]) => :stiffness(positive(value, "a stiffness"))
+    (:stiffness, [value]) => :stiffness(positive(value, "a stiffness"), none)
     (:stiffness, [value, "from", start, "to", end]) =>
-      :section(Section { stiffness: positive(value, "a stiffness"), stretch: stretch(start, end) })
+      :stiffness(positive(value, "a stiffness"), stretch(start, end))
     (:pin, ["at", x]) => support(:pin, x)
     (:roller, ["at", x]) => support(:roller, x)
     (:fixed, ["at", x]) => support(:fixed, x)
@@ -139,8 +138,7 @@ type Draft {
   length: Ratio,
   has_length_line: Bool = false,
   units: Units? = none,
-  usual_stiffness: Ratio? = none,
-  sections: List<Section> = [],
+  stiffness: Profile = Profile { name: "stiffness" },
   supports: List<Support> = [],
   hinges: List<Ratio> = [],
   loads: List<Load> = [],
@@ -158,11 +156,10 @@ fn Draft.add(edit self, entry: Entry) {
       if @units is not none { complain("the units are already given") }
       @units = units
     }
-    :stiffness(stiffness) => {
-      if @usual_stiffness is not none { complain("the whole beam's stiffness is already given") }
-      @usual_stiffness = stiffness
+    :stiffness(value, part) => {
+      if part is some(own) { @check_on_beam([own.start, own.end]) }
+      @stiffness.add(value, part)
     }
-    :section(section) => @add_section(section)
     :support(added) => @add_support(added)
     :hinge(at) => @add_hinge(at)
     :load(load) => @add_load(load)
@@ -175,18 +172,6 @@ fn Draft.add(edit self, entry: Entry) {
       @limit = limit
     }
   }
-}
-
-fn Draft.add_section(edit self, section: Section) {
-  Stretch { start, end } = section.stretch
-  @check_on_beam([start, end])
-  if @sections.any(
-    other => other.stretch.start.is_below(end) and start.is_below(other.stretch.end)
-  ) {
-    complain("part of this stretch already has a stiffness of its own")
-  }
-
-  @sections.push(section)
 }
 
 fn Draft.add_support(edit self, added: Support) {
@@ -238,22 +223,49 @@ fn Draft.check_hinge_is_clear(self, at: Ratio) {
 fn Draft.finish(self) -> Beam {
   var supports = @supports
   supports.sort_with((a, b) => a.at.is_below(b.at))
-  var cuts: List<Ratio> = [ratio.zero(), @length]
-  for section in @sections { cuts.extend([section.stretch.start, section.stretch.end]) }
-  var sections = List<Section>()
-  for each in beam.stretches_between(cuts) {
-    sections.push(Section { stretch: each, stiffness: @stiffness_of(each) })
-  }
+  sections = @stiffness.stretches(@length).map(part => {
+    stiffness = @stiffness.value_on(part) else complain(
+      "the beam needs a stiffness (EI) {from_to(part)}. If it's the same all along, 'stiffness 1' "
+        + "gives the right forces on rigid supports"
+    )
+
+    Section { stretch: part, stiffness }
+  })
 
   hinges = ratio.sorted_distinct(@hinges)
   Beam { length: @length, units: @units, sections, supports, hinges, loads: @loads }
 }
 
-fn Draft.stiffness_of(self, part: Stretch) -> Ratio {
-  if @sections.first_where(section => section.stretch == part) is some(own) { return own.stiffness }
-  @usual_stiffness else complain(
-    "the beam needs a stiffness (EI) from {notation.exact(part.start)} to "
-      + "{notation.exact(part.end)}. If it's the same all along, 'stiffness 1' gives the right "
-      + "forces on rigid supports"
-  )
+fn from_to(part: Stretch) -> Text {
+  "from {notation.exact(part.start)} to {notation.exact(part.end)}"
+}
+
+// A number that's given for the whole beam, for stretches that have their own, or both.
+type Profile { name: Text, usual: Ratio? = none, own: List<(Stretch, Ratio)> = [] }
+
+// A value with no stretch is for the whole beam.
+fn Profile.add(edit self, value: Ratio, part: Stretch?) {
+  added = part else {
+    if @usual is not none { complain("the whole beam's {@name} is already given") }
+    @usual = value
+    return
+  }
+
+  if @own.any(((other, _)) => other.overlaps(added)) {
+    complain("part of this stretch already has a {@name} of its own")
+  }
+
+  @own.push((added, value))
+}
+
+// The whole beam, cut wherever a stretch with its own value starts or ends.
+fn Profile.stretches(self, length: Ratio) -> List<Stretch> {
+  var cuts: List<Ratio> = [ratio.zero(), length]
+  for (part, _) in @own { cuts.extend([part.start, part.end]) }
+  beam.stretches_between(cuts)
+}
+
+// The value on one of those stretches, or none if it wasn't given one.
+fn Profile.value_on(self, part: Stretch) -> Ratio? {
+  if @own.first_where(((each, _)) => each == part) is some((_, value)) { value } else { @usual }
 }
