@@ -3,6 +3,8 @@ units kN m
 length 18
 stiffness 30000
 stiffness 60000 from 4 to 8
+modulus 0.001
+modulus 0.0016 from 4 to 8
 
 pin at 0
 roller at 6

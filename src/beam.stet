@@ -22,6 +22,9 @@ pub data Stretch { start: Ratio, end: Ratio }
 // A stretch of one stiffness, EI, which is above 0.
 pub data Section { stretch: Stretch, stiffness: Ratio }
 
+// A stretch of one section modulus, Z, which is above 0.
+pub data Modulus { stretch: Stretch, size: Ratio }
+
 pub data Support { at: Ratio, kind: SupportKind }
 
 // A spring holds the force that it takes to press it down by one unit of length.

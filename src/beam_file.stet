@@ -1,12 +1,16 @@
 // Reads the text that describes a beam, and refuses any that doesn't describe exactly one.
 import printf
 import unicode
-import ./beam { Beam, Load, Lump, Section, Spread, Stretch, Support, SupportKind, Units }
+import ./beam { Beam, Load, Lump, Modulus, Section, Spread, Stretch, Support, SupportKind, Units }
 import ./notation
 import ./ratio { Ratio }
 
-// The questions are kept apart from the beam, so that they can't affect how it's solved.
-pub data Description { beam: Beam, questions: Questions }
+// The moduli and the questions are kept apart from the beam, so they can't affect how it's solved.
+pub data Description {
+  beam: Beam,
+  moduli: List<Modulus>,  // none at all, or from left to right, covering the beam once
+  questions: Questions,
+}
 
 pub data Questions {
   places: List<Ratio> = [],  // on the beam, from left to right, and each only once
@@ -22,6 +26,7 @@ table Keyword | example: Str {
   length      | "'length 10'"
   units       | "'units kN m'"
   stiffness   | "'stiffness 20000' or 'stiffness 40000 from 0 to 4'"
+  modulus     | "'modulus 0.0004' or 'modulus 0.0006 from 1 to 5'"
   pin         | "'pin at 0'"
   roller      | "'roller at 6'"
   fixed       | "'fixed at 0'"
@@ -38,6 +43,7 @@ type Entry =
   | length(Ratio)
   | units(Units)
   | stiffness(Ratio, Stretch?)
+  | modulus(Ratio, Stretch?)
   | support(Support)
   | hinge(Ratio)
   | load(Load)
@@ -65,8 +71,9 @@ pub fn read(text: Str) -> Description {
   }
 
   subject = draft.finish() catch e { fail Mistake { line: none, message: e.message } }
+  moduli = draft.moduli() catch e { fail Mistake { line: none, message: e.message } }
   questions = Questions { places: ratio.sorted_distinct(draft.asked), limit: draft.limit }
-  Description { beam: subject, questions }
+  Description { beam: subject, moduli, questions }
 }
 
 // Pasted text may break its lines in any of Unicode's ways, and a comment has to end at each.
@@ -93,6 +100,9 @@ fn read_entry(words: [Str]) -> Entry {
     (:stiffness, [value]) => :stiffness(positive(value, "a stiffness"), none)
     (:stiffness, [value, "from", start, "to", end]) =>
       :stiffness(positive(value, "a stiffness"), stretch(start, end))
+    (:modulus, [value]) => :modulus(positive(value, "a modulus"), none)
+    (:modulus, [value, "from", start, "to", end]) =>
+      :modulus(positive(value, "a modulus"), stretch(start, end))
     (:pin, ["at", x]) => support(:pin, x)
     (:roller, ["at", x]) => support(:roller, x)
     (:fixed, ["at", x]) => support(:fixed, x)
@@ -139,6 +149,7 @@ type Draft {
   has_length_line: Bool = false,
   units: Units? = none,
   stiffness: Profile = Profile { name: "stiffness" },
+  modulus: Profile = Profile { name: "modulus" },
   supports: List<Support> = [],
   hinges: List<Ratio> = [],
   loads: List<Load> = [],
@@ -159,6 +170,10 @@ fn Draft.add(edit self, entry: Entry) {
     :stiffness(value, part) => {
       if part is some(own) { @check_on_beam([own.start, own.end]) }
       @stiffness.add(value, part)
+    }
+    :modulus(value, part) => {
+      if part is some(own) { @check_on_beam([own.start, own.end]) }
+      @modulus.add(value, part)
     }
     :support(added) => @add_support(added)
     :hinge(at) => @add_hinge(at)
@@ -234,6 +249,16 @@ fn Draft.finish(self) -> Beam {
 
   hinges = ratio.sorted_distinct(@hinges)
   Beam { length: @length, units: @units, sections, supports, hinges, loads: @loads }
+}
+
+fn Draft.moduli(self) -> List<Modulus> {
+  if @modulus.usual is none and @modulus.own.is_empty() { return [] }
+  @modulus.stretches(@length).map(part => {
+    size = @modulus.value_on(part)
+      else complain("the beam needs a modulus {from_to(part)}, since it has one elsewhere")
+
+    Modulus { stretch: part, size }
+  })
 }
 
 fn from_to(part: Stretch) -> Text {

@@ -23,10 +23,17 @@ test "every kind of line is read, in any order" {
     ask at 3
     ask at 6/2
     stiffness 100
+    modulus 6 from 1 to 5
+    modulus 4
     units kN m
     length 10
     """
   expect read(text).questions == Questions { places: [whole(3), whole(10)], limit: whole(360) }
+  expect read(text).moduli == [
+    Modulus { stretch: between(0, 1), size: whole(4) },
+    Modulus { stretch: between(1, 5), size: whole(6) },
+    Modulus { stretch: between(5, 10), size: whole(4) },
+  ]
   expect read(text).beam == Beam {
     length: whole(10),
     units: Units { force: "kN", length: "m" },
@@ -96,6 +103,29 @@ test "a mistake is reported with its line" {
     ("length 4; stiffness 1 from 0 to 2; stiffness 2 from 2 to 4", "accepted"),
   )
   expect mistake_in(lines).starts_with(start)
+}
+
+test "a modulus has the same mistakes as a stiffness, but may be left out" {
+  (lines, start) = each(
+    ("", "accepted"),
+    ("modulus 0", "3: a modulus has to be above 0"),
+    ("modulus -1 from 0 to 4", "3: a modulus has to be above 0"),
+    ("modulus 1; modulus 1", "4: the whole beam's modulus is already given"),
+    ("modulus 1 from 0 to 5", "3: 5 is off the beam"),
+    ("modulus 1 from -1 to 4", "3: -1 is off the beam"),
+    ("modulus 1 from 3 to 1", "3: 'from' has to be left of 'to'"),
+    (
+      "modulus 1 from 1 to 2; modulus 2 from 0 to 3",
+      "4: part of this stretch already has a modulus",
+    ),
+    ("modulus 1 at 2", "3: write this line like 'modulus 0.0004' or"),
+    ("modulus 1 from 0 to 3", "0: the beam needs a modulus from 3 to 4,"),
+    ("modulus 1 from 1 to 3", "0: the beam needs a modulus from 0 to 1,"),
+    ("modulus 1 from 2 to 4; modulus 1 from 0 to 1", "0: the beam needs a modulus from 1 to 2,"),
+    ("modulus 1 from 2 to 4; modulus 2 from 0 to 2", "accepted"),
+    ("modulus 1 from 0 to 4; modulus 2; stiffness 2 from 1 to 3", "accepted"),
+  )
+  expect mistake_in("length 4; stiffness 1; {lines}").starts_with(start)
 }
 
 // Every way that Unicode has to end a line.

@@ -17,6 +17,8 @@ import ./wording
 // length 10
 // stiffness 20000              # EI, for the whole beam
 // stiffness 40000 from 0 to 4  # or for a stretch of it
+// modulus 0.0004               # Z, if you want the greatest bending stress
+// modulus 0.0006 from 1 to 5   # or for a stretch of the beam
 // units kN m                   # labels for force and length, if you like
 // pin at 0                     # also: roller at 6, fixed at 10
 // spring 500 at 3              # a support that gives
@@ -77,5 +79,12 @@ fn main() -> u8 {
   }
 
   solved = solution.solve(description.beam) catch e { return report_error(1, explain_swing(e)) }
-  print(report.write(solved, description.questions, shows_working: not options.answers))
+  print(
+    report.write(
+      solved,
+      description.moduli,
+      description.questions,
+      shows_working: not options.answers,
+    )
+  )
 }

@@ -54,6 +54,7 @@ test "a missing file exits with 2, and the help shows how to describe a beam" wi
     expect run_command("x")
       == CommandResult { exit_code: 2, stderr: "beams: \"x\": no such file or folder\n" }
     expect run_command("--help").stdout.contains("\nspread 2 from 0 to 6  ")
+    expect run_command("--help").stdout.contains("\nmodulus 0.0004  ")
     expect run_command("--help").stdout.contains("\nask at 3  ")
     expect run_command("--help").stdout.contains("\nlimit 360  ")
   })
@@ -114,7 +115,7 @@ test "a damaged description neither crashes nor hangs" (position: u16, new_byte:
   _ = tasks.isolated(limits: tasks.Limits { cpu: :total(10s), memory: 1 << 28 }, () => {
     description = beam_file.read(input.utf8_lossy()) catch _ { return 0 }
     solved = solution.solve(description.beam) catch _ { return 0 }
-    report.write(solved, description.questions).size
+    report.write(solved, description.moduli, description.questions).size
   })
 }
 
@@ -174,5 +175,15 @@ test "a question that's a mistake is refused on its line" with scenarios {
       == refusal("line 6: 6.5 is off the beam, which runs from 0 to 6")
     expect run_command("--answers", input: "{simple}\nlimit 360\npoint 1 at 2\nlimit 360\n")
       == refusal("line 7: the limit is already given")
+  })
+}
+
+test "a modulus that's a mistake, or covers only part of the beam, is refused" with scenarios {
+  with_tool(() => {
+    (start, rest) = ("length 6\nstiffness 5000", "pin at 0\nroller at 6\npoint 12 at 2")
+    expect run_command("", input: "{start}\nmodulus 0.0004 from 0 to 4\n{rest}\n")
+      == refusal("the beam needs a modulus from 4 to 6, since it has one elsewhere")
+    expect run_command("", input: "{start}\n{rest}\nmodulus 0\n")
+      == refusal("line 6: a modulus has to be above 0")
   })
 }

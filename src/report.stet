@@ -1,6 +1,6 @@
 // Writes out a solved beam: the question, the working and the answers.
 import ./audit
-import ./beam { Beam, Load }
+import ./beam { Beam, Load, Modulus }
 import ./beam_file { Questions }
 import ./diagrams
 import ./limit_report
@@ -15,13 +15,14 @@ import ./wording { direction, given, unit, worked }
 
 pub fn write(
   solved: Solution,
+  moduli: [Modulus] = [],
   asked: Questions = Questions {},
   shows_working: Bool = true,
 ) -> Text {
   // Whatever is asked only adds to the end of the report.
-  claim result.starts_with(without_questions(solved, shows_working).0.text)
+  claim result.starts_with(without_questions(solved, moduli, shows_working).0.text)
 
-  (page, spans) = without_questions(solved, shows_working)
+  (page, spans) = without_questions(solved, moduli, shows_working)
   var out = page
   place_report.write(edit out, solved, asked.places)
   if asked.limit is some(limit) { limit_report.write(edit out, solved.beam, spans, limit) }
@@ -29,9 +30,13 @@ pub fn write(
 }
 
 // Also returns each span's peaks, since they're costly to find again.
-fn without_questions(solved: Solution, shows_working: Bool) -> (Page, List<SpanSurveys>) {
+fn without_questions(
+  solved: Solution,
+  moduli: [Modulus],
+  shows_working: Bool,
+) -> (Page, List<SpanSurveys>) {
   var out = Page()
-  write_beam(edit out, solved.beam)
+  write_beam(edit out, solved.beam, moduli)
   surveys = peak_report.find(solved.answer)
   if shows_working {
     steps.write(edit out, solved)
@@ -46,12 +51,17 @@ fn without_questions(solved: Solution, shows_working: Bool) -> (Page, List<SpanS
   (out, spans)
 }
 
-fn write_beam(edit out: Page, subject: Beam) {
+fn write_beam(edit out: Page, subject: Beam, moduli: [Modulus]) {
   out.heading("The beam")
   var rows: List<List<Text>> = [["length", given(subject, subject.length, :length)]]
   for section in subject.sections {
     stiffness = given(subject, section.stiffness, :stiffness)
     rows.push(["stiffness", "{stiffness} {wording.span(section.stretch)}"])
+  }
+
+  for modulus in moduli {
+    size = given(subject, modulus.size, :modulus)
+    rows.push(["modulus", "{size} {wording.span(modulus.stretch)}"])
   }
 
   for i, support in subject.supports {

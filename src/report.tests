@@ -3,7 +3,7 @@
 import ./beam { Lump, Section, Spread, Stretch, Support, SupportKind, Units }
 import ./ratio { Ratio, fraction, whole }
 import ./reading { Reader, section, ten_to }
-import ./samples { Exponent, Plan, beam_of }
+import ./samples { Exponent, Moduli, Plan, beam_of, description_of }
 import ./solution
 import ./stiffness_method
 
@@ -92,16 +92,23 @@ fn printed_load(edit text: Reader) -> Load {
   :spread(Spread { first, last, stretch: text.stretch() })
 }
 
-test "the beam that's printed is the one that was described" (plan: Plan) {
+test "the beam that's printed is the one that was described" (plan: Plan, drawn: Moduli?) {
   subject = beam_of("units kN m; {plan.text()}")
+  modulus_lines = drawn.map(each => each.text(subject.length)) else ""
+  moduli = description_of("{plan.text()}; {modulus_lines}").moduli
   var out = Page()
-  write_beam(edit out, subject)
+  write_beam(edit out, subject, moduli)
   var text = Reader(section(out.text, "The beam"))
   text.says("length")
   expect measure(edit text, "m") == subject.length
   for each in subject.sections {
     text.says("stiffness")
     expect Section { stiffness: measure(edit text, "kN m^2"), stretch: text.stretch() } == each
+  }
+
+  for each in moduli {
+    text.says("modulus")
+    expect Modulus { size: measure(edit text, "m^3"), stretch: text.stretch() } == each
   }
 
   for i, support in subject.supports {

@@ -18,7 +18,7 @@ pub fn description_of(lines: Str) -> Description {
 pub fn answers_to(lines: Str) -> Text? {
   description = description_of(lines)
   solved = solution.solve(description.beam) catch _ { return none }
-  report.write(solved, description.questions, shows_working: false)
+  report.write(solved, description.moduli, description.questions, shows_working: false)
 }
 
 pub type Small = Int where -4 <= it <= 4
@@ -75,6 +75,25 @@ pub fn Plan.text(self, exponent: Exponent = 0) -> Text {
   }
 
   lines.join("\n")
+}
+
+// Generated moduli: one for the whole beam, and perhaps another for each twelfth of it.
+pub data Moduli { usual: Positive, twelfths: [Positive?; 12] }
+
+// Every modulus is multiplied by 10^`exponent`.
+pub fn Moduli.text(self, length: Ratio, exponent: Exponent = 0) -> Text {
+  var lines: List<Text> = ["modulus {@usual}e{exponent}"]
+  for i, own in @twelfths {
+    size = own else continue
+    (start, end) = (twelfths_of(length, i), twelfths_of(length, i + 1))
+    lines.push("modulus {size}e{exponent} from {start} to {end}")
+  }
+
+  lines.join("\n")
+}
+
+fn twelfths_of(length: Ratio, count: Int) -> Text {
+  "{length.numerator.mul_int(count)}/{length.denominator.mul_int(12)}"
 }
 
 // Each span and overhang, from the left, with the name that a report should give it.

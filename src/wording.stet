@@ -3,7 +3,7 @@ import ./beam { Beam, SpanKind, Stretch }
 import ./notation
 import ./ratio { Ratio }
 
-pub type Quantity = length | force | moment | spread | stiffness
+pub type Quantity = length | force | moment | spread | stiffness | modulus
 
 // Supports are lettered from the left: A to Z, and then AA, AB and so on.
 pub fn letter(index: Size) -> Text {
@@ -26,6 +26,7 @@ pub fn unit(subject: Beam, quantity: Quantity) -> Text {
     :moment => " {force} {length}"
     :spread => " {force}/{length}"
     :stiffness => " {force} {length}^2"
+    :modulus => " {length}^3"
   }
 }
 
