@@ -1,10 +1,12 @@
-// Writes out the greatest bending, shear and sag, and where they are, for the beam and each span.
+// Writes out the greatest bending, shear and sag, and where they are, for the beam and each span,
+// and the beam's greatest bending stress.
 import ./answer { Answer }
-import ./beam { Beam, Span }
+import ./beam { Beam, Modulus, Span }
 import ./notation { exact }
 import ./page { Page }
 import ./peaks { Peak, Peaks, Place, Segment, Survey }
 import ./solution { Solution }
+import ./stress
 import ./turning
 import ./wording { unit }
 
@@ -33,14 +35,24 @@ pub fn Surveys.on(self, span: Span) -> SpanSurveys {
 }
 
 pub fn write(edit out: Page, solved: Solution, found: Surveys) {
-  (bending, moment) = (found.moment, unit(solved.beam, :moment))
   out.heading("Peaks")
   out.table(six_peaks(solved.beam, found))
   out.paragraph("A number that's given as a range is irrational, and is sure to lie within it.")
-  out.heading("Where bending is greatest")
+  write_greatest(edit out, "Where bending is greatest", found.moment, unit(solved.beam, :moment))
+}
+
+pub fn write_stress(edit out: Page, subject: Beam, moment: [Segment], moduli: [Modulus]) {
+  if moduli.is_empty() { return }
+  stresses = peaks.survey(stress.curve(moment, moduli))
+  write_greatest(edit out, "Greatest bending stress", stresses, unit(subject, :stress))
+}
+
+// `bending` is the moment or the stress.
+fn write_greatest(edit out: Page, title: Str, bending: Survey, unit_text: Str) {
+  out.heading(title)
   greatest = greatest_bending(bending.peaks)
   if greatest.is_empty() { out.line("The beam doesn't bend.") }
-  out.table(greatest.flat_map(((name, peak)) => rows(name, bending.curve, peak, moment)))
+  out.table(greatest.flat_map(((name, peak)) => rows(name, bending.curve, peak, unit_text)))
 }
 
 pub fn write_spans(edit out: Page, subject: Beam, spans: [SpanSurveys]) {

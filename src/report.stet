@@ -45,6 +45,7 @@ fn without_questions(
 
   write_forces(edit out, solved)
   peak_report.write(edit out, solved, surveys)
+  peak_report.write_stress(edit out, solved.beam, surveys.moment.curve, moduli)
   spans = solved.beam.spans().map(span => surveys.on(span))
   peak_report.write_spans(edit out, solved.beam, spans)
   sign_report.write(edit out, solved.answer)

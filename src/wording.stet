@@ -3,7 +3,7 @@ import ./beam { Beam, SpanKind, Stretch }
 import ./notation
 import ./ratio { Ratio }
 
-pub type Quantity = length | force | moment | spread | stiffness | modulus
+pub type Quantity = length | force | moment | spread | stiffness | modulus | stress
 
 // Supports are lettered from the left: A to Z, and then AA, AB and so on.
 pub fn letter(index: Size) -> Text {
@@ -27,6 +27,7 @@ pub fn unit(subject: Beam, quantity: Quantity) -> Text {
     :spread => " {force}/{length}"
     :stiffness => " {force} {length}^2"
     :modulus => " {length}^3"
+    :stress => " {force}/{length}^2"
   }
 }
 
