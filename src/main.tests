@@ -160,6 +160,12 @@ test "the owner's answer keys" with scenarios {
     ("hinged", "--answers"),
     ("no_moment", "--answers"),
     ("close_call", "--answers"),
+    ("millimeters", "--answers"),
+    ("joist_stress", "--answers"),
+    ("triangle", "--answers"),
+    ("built_in", "--answers"),
+    ("plated", ""),
+    ("stepped", "--answers"),
   )
   described = key_file("{name}.beam")
   input = if name == "joist" { "" } else { described }
