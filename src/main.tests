@@ -1,7 +1,7 @@
 // These tests run the real main on a simulated machine.
 import tasks
 import server/scenarios { CommandResult, run_command }
-import ./samples { Plan }
+import ./samples { Moduli, Plan, beam_of }
 import ./stiffness_method
 
 const propped: Str =
@@ -142,6 +142,32 @@ test "ask and limit lines add their own sections, and change nothing else" (
     expect asked.stdout.starts_with("{plain.stdout}\nAt chosen places\n")
     expect verdicts.starts_with("\nSag limit of 1 in {limit}\n")
     expect both == CommandResult { stdout: asked.stdout + verdicts }
+  })
+}
+
+// The report without the modulus's rows, or the section that follows the greatest bending.
+fn without_stress(report: Str) -> Text {
+  parts = report.split_text("\n\n").list()
+  bending =
+    parts.find_where(part => part.starts_with("Where bending is greatest\n")) else return report
+  expect parts[bending + 1].starts_with("Greatest bending stress\n")
+  rows = parts[0].lines().filter(row => not row.starts_with("  modulus  "))
+  [rows.join("\n"), parts[1..bending + 1].join("\n\n"), parts[bending + 2..].join("\n\n")].join(
+    "\n\n"
+  )
+}
+
+test "modulus lines add their own rows and section, and change nothing else" (
+  plan: Plan,
+  drawn: Moduli,
+  answers_only: Bool,
+) with scenarios {
+  with_tool(() => {
+    arguments = if answers_only { "--answers" } else { "" }
+    lines = "units kN m\n{plan.text()}\nask at 1/6\nlimit 360"
+    stressed = run_command(arguments, input: "{drawn.text(beam_of(lines).length)}\n{lines}")
+    expect run_command(arguments, input: lines)
+      == CommandResult { ..stressed, stdout: without_stress(stressed.stdout) }
   })
 }
 

@@ -1,9 +1,11 @@
 import ./beam { Beam }
 import ./peak_model { Number, Spot, Top, is_close }
 import ./ratio { Ratio }
-import ./reading { Reader, section }
+import ./reading { Reader, section, ten_to }
 import ./report
-import ./samples { Exponent, Pairing, Plan, answers_to, beam_of, named_spans }
+import ./samples {
+  Exponent, Moduli, Pairing, Plan, answers_to, beam_of, description_of, named_spans,
+}
 import ./solution
 
 fn written(lines: Str) -> Text {
@@ -95,6 +97,19 @@ fn height(top: Top?) -> Ratio {
   if top is some(found) { found.size.value() } else { ratio.zero() }
 }
 
+fn check_greatest(lines: [Text], sagging: Top?, hogging: Top?, unit_text: Str) {
+  var text = Reader(lines)
+  most = ratio.higher(height(sagging), height(hogging))
+  if most.is_zero() { text.says("The beam doesn't bend.") }
+  for (name, top) in [("sagging", sagging), ("hogging", hogging)] {
+    if top is not none and is_close(height(top), most) {
+      check_peak(edit text, name, top, unit_text)
+    }
+  }
+
+  expect text.is_done()
+}
+
 // Reads the sections on peaks from the whole report, and compares every word with the model.
 fn check_report(subject: Beam) {
   solved = solution.solve(subject) catch _ { return }
@@ -114,14 +129,7 @@ fn check_report(subject: Beam) {
   text.says("A number that's given as a range is irrational, and is sure to lie within it.")
   expect text.is_done()
 
-  text = Reader(section(printed, "Where bending is greatest"))
-  most = ratio.higher(height(sagging), height(hogging))
-  if most.is_zero() { text.says("The beam doesn't bend.") }
-  for (name, top) in [("sagging", sagging), ("hogging", hogging)] {
-    if top is not none and is_close(height(top), most) { check_peak(edit text, name, top, moment) }
-  }
-
-  expect text.is_done()
+  check_greatest(section(printed, "Where bending is greatest"), sagging, hogging, moment)
 
   text = Reader(section(printed, "Span by span").map(line => line.trim_suffix(":")))
   spans = named_spans(subject)
@@ -249,4 +257,41 @@ test "a stress has digits that the printed moment doesn't" {
   expect stress_on("length 1; pin at 0; pin at 1; spread 0 to 1 from 0 to 1; modulus 1e-12")
     == "sagging between 64150029909.958418 and 64150029909.958419 "
       + "at x between 0.577350 and 0.577351"
+}
+
+// The model's stress curve. It goes by the moduli that were drawn, and not those that were read.
+fn stresses_in(solved: Solution, drawn: Moduli, exponent: Exponent) -> List<Segment> {
+  twelfth = solved.beam.length.div(ratio.whole(12))
+  pieces = solved.answer.pieces
+  steps = List.filled_by(13, i => twelfth.mul(ratio.whole(i)))
+  beam.stretches_between(steps + pieces.map(piece => piece.stretch.end)).map(stretch => {
+    piece = pieces.first_where(each => each.stretch.covers(stretch)) else panic("there's no gap")
+    own = drawn.twelfths[steps.count(x => x.is_at_most(stretch.start)) - 1]
+    factor = ratio.fraction(1, own else drawn.usual).mul(ten_to(-exponent))
+    Segment { stretch, formula: piece.moment.scaled(factor) }
+  })
+}
+
+fn check_stress(subject: Beam, drawn: Moduli, exponent: Exponent) {
+  solved = solution.solve(subject) catch _ { return }
+  length = "length {subject.length.numerator}/{subject.length.denominator}"
+  moduli = description_of("{length}; {drawn.text(subject.length, exponent)}").moduli
+  printed = section(report.write(solved, moduli, shows_working: false), "Greatest bending stress")
+  stresses = stresses_in(solved, drawn, exponent)
+  unit_text = if subject.units is none { "" } else { "kN/m^2" }
+  check_greatest(printed, peak_model.top(stresses), peak_model.bottom(stresses), unit_text)
+}
+
+test "the printed stress is the model's, however large or small" (
+  plan: Plan,
+  drawn: Moduli,
+  exponent: Exponent,
+) {
+  check_stress(beam_of("units kN m; {plan.text()}"), drawn, exponent)
+}
+
+test "the printed stress names every tie" (plan: Plan, pairing: Pairing, drawn: Moduli) {
+  var mirrored = drawn
+  for i in 0..6 { mirrored.twelfths[11 - i] = drawn.twelfths[i] }
+  check_stress(plan.paired(pairing), mirrored, 0)
 }
