@@ -51,6 +51,8 @@ pub fn Stretch.covers(self, other: Stretch) -> Bool { @has(other.start) and @has
 
 // Two stretches that only touch don't overlap.
 pub fn Stretch.overlaps(self, other: Stretch) -> Bool {
+  claim result == (ratio.gap(@start, other.end) > 0 and ratio.gap(other.start, @end) > 0)
+
   @start.is_below(other.end) and other.start.is_below(@end)
 }
 
