@@ -52,6 +52,16 @@ section 'Where bending is greatest' report > loads
 grep -q 'sagging  500500$' loads
 grep -q 'all the way from x = 1000 to 1001$' loads
 
+# Give that beam 667 steps of modulus 3, but for one of 1 where the moment reaches only 255150.
+{
+  printf 'length 2001\nstiffness 1\npin at 0\nroller at 2001\n'
+  seq 1 2000 | sed 's/^/point 1 at /'
+  for x in $(seq 0 3 1998); do echo "modulus $((x == 297 ? 1 : 3)) from $x to $((x + 3))"; done
+} | "$PROGRAM" --answers > report
+section 'Greatest bending stress' report > stress
+grep -q 'sagging  255150$' stress
+grep -q 'just left of x = 300$' stress
+
 # A row of 400 seesaws, hinged end to end, swings as one. A pin at its far end holds it all.
 {
   printf 'length 800\nstiffness 1\npoint 1 at 0\n'
