@@ -40,3 +40,57 @@ Below, `;` stands for a new line.
    under 2 kN/m, "moves 33.75 m" and "The beam fails.", with no word that EI is only a stand-in.
 4. **Should the report say that the beam's own weight is left out?** The stress and the sag verdict
    are both too kind unless it's given as a `spread`. Only NOTES.md says so.
+
+## 2027-01-09, at f518377
+
+**One minor bug was found, in the diagrams.** No printed number was wrong. Below, `;` stands for a
+new line.
+
+### Bug: the shear and moment diagrams leave out a narrow dip toward the axis
+- **Input:** `length 6; stiffness 1; fixed at 0; point 10 at 2.96; point -10 at 3.14;
+  point 10 at 6`.
+- **Right answer:** the shear is 10, but drops to 0 from x = 2.96 to 3.14, as step 5 of the same
+  report says. That's nearly two columns wide, and takes in the columns at x = 3 and x = 3.1. The
+  diagram should show the dip, since NOTES.md says "Every hump and dip is drawn at its full height,
+  even one that's narrower than a column."
+- **What it did:** it drew a solid block, 10 high in all 61 columns, as if those two loads weren't
+  there.
+- The moment's diagram does the same. With `length 6; stiffness 1; pin at 0; roller at 6;
+  point 10 at 3; couple -14 at 2.96; couple 14 at 3.14`, the moment at x = 3 is 1, but it's drawn
+  15 high there, with no dip.
+
+It's minor, since it takes opposite loads close together, and the diagram shows too much, not too
+little.
+
+### What was tried
+- The working and the diagrams, which the last review only read by eye. On about 6,800 random beams
+  that could be solved, a separate Python program read back every bracket formula, condition,
+  substitution and stretch, and they all agreed exactly with statics and with each other. Each
+  support, letter, hinge and load in the sketch was in its column. No chart went past its curve, and
+  each reached every hump that points away from the axis.
+- 4,000 beams built backward from a chosen slope or moment, with repeated roots, roots at an end,
+  and roots as little as 1e-40 apart. The greatest sag and lift, their ties, and the changes of sign
+  were all right.
+- 32 odd spellings of a number (`.+5`, `5.e1`, `1/2e3`, a Unicode minus), `#` for pounds, and odd
+  command lines. Each was read rightly or refused.
+- Large beams of other kinds. A rail on 101 springs, a sine load in 1,000 pieces, 100 overlapping
+  rising loads, 3,000 couples and a length of 1,000 digits each took under 6 s. 40 spans on springs,
+  with 16 digits in every number, took 24 s. README.md's taper in 200 steps took 22 s over one span,
+  but 88 s over four, which is more than the minute that it says to allow.
+
+### For the owner to decide
+These follow the program's own rules, but each can make a beam look safer than it is. The last
+review's four questions are still open.
+
+1. **Should a limit of 1 or less be refused?** `limit 1/360` is a natural way to write "1 in 360",
+   but it allows a span to move 360 times its length. `units kN m; length 6; stiffness 5000;
+   pin at 0; roller at 6; spread 40 from 0 to 6; limit 1/360` ends with "The beam passes.", though
+   it moves eight times what `limit 360` allows. So does `limit 0.02`, meant as 20 mm. The only
+   hints are the heading, "1 in 1/360", and "may move 2160 m".
+2. **Should an arm that ends at a hinge be judged as an overhang?** NOTES.md says that hinges don't
+   divide a span. `length 1; stiffness 5000; fixed at 0; point 150 at 1; limit 360` moves 0.01 and
+   fails. Make it `length 6`, and add `hinge at 1; roller at 6`. The added part carries nothing and
+   the arm moves just as far, but now the beam passes.
+3. **Should README.md say which Z to give for a section such as a T?** It has one for its top face
+   and another for its underside, and the program takes just one. Given the larger, the "greatest"
+   stress is too low. Nothing says to give the smaller.
