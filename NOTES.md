@@ -1,13 +1,7 @@
 # Notes
 
 ## Open questions about the spec
-- Is "Greatest bending stress" meant to be the greatest anywhere on the beam? The ticket divides the
-  greatest moment by the modulus at that place. Where the modulus steps, a weaker stretch can have
-  more stress under less moment, and that sum would then break rule 5 and make the beam look safer
-  than it is. So the program gives the greatest stress anywhere, with every place that ties. On all
-  other beams that's the ticket's sum. For example, take a 6 m simple span under 2 kN/m, with
-  `modulus 0.0002` and `modulus 0.0006 from 1 to 5`. The sum gives 15000 kN/m^2 at x = 3, but the
-  program gives 25000, just left of x = 1 and just right of x = 5.
+None.
 
 ## Rules that must always hold
 1. The support forces balance all the loads and all their turning effects, exactly.
@@ -16,7 +10,7 @@
 3. Each curve is the exact integral of the one before it, and the beam is in one piece.
 4. A beam that could swing freely is refused, and a beam that can't is solved.
 5. No place on the beam beats a peak that's reported, and every place that ties with it is named.
-   The same goes for the peaks of each span and overhang, within it.
+   The same goes for the bending stress, and for the peaks of each span and overhang, within it.
 6. A number is printed exactly, or as a narrow range that's sure to hold it. A rounded one is only
    ever an extra, marked "about".
 7. The working that's printed is the working that gave the answer.
@@ -25,6 +19,8 @@
 10. `ask` and `limit` lines change nothing in the report but their own sections.
 11. `modulus` lines change nothing in the report but their own rows and section.
 12. A stress is worked from the true moment, and not from its printed digits.
+13. The report says that a support pulls down just when it's a pin, roller or spring whose exact
+    force is downward.
 
 ## Other rules that a user would notice
 - A beam on rollers alone is solved, since no load pushes along it. A pin and a roller give the same
@@ -36,10 +32,11 @@
   a roller, a spring or a point load there is fine.
 - Two supports or two hinges in one place are refused, and so are a hinge at an end, anything off
   the beam, and two stretches of stiffness, or of modulus, that overlap. Loads that overlap add up.
-- A support pulls down as readily as it pushes up, so the beam never lifts off one. There's no
-  warning when one pulls down.
+- A support pulls down as readily as it pushes up, so the beam never lifts off one. Each pin,
+  roller or spring that pulls down gets one line under the table of support forces, from the left,
+  with or without `--answers`. A fixed support gets none, and the exit code is still 0.
 - The beam has no weight of its own, and sags only by bending, with the usual small-slope theory.
-  There's no warning for a very large sag.
+- Numbers that are far out of scale get no warning, whether they're given or worked out.
 - Beams of hundreds of spans or steps needn't be quick. Nothing is printed until the end.
 - Supports are lettered, and hinges numbered, from the left, whatever order they were given in.
 - A line, and any comment on it, ends at any of Unicode's line breaks, such as a lone CR or a word
@@ -52,7 +49,8 @@
 - Diagrams round to the nearest row and column, so they're for shape and not for measuring. Every
   hump and dip is drawn at its full height, even one that's narrower than a column.
 - A span runs between neighboring supports of any kind, and an overhang from an outer support to a
-  free end. Hinges divide neither. "Span by span" is left out if one of them is the whole beam.
+  free end. Hinges divide neither, so an arm that ends at a hinge isn't an overhang. "Span by span"
+  is left out if one span or overhang is the whole beam.
 - Where a curve jumps at a support, a span's peak counts only its own side, and is "just left" or
   "just right" of the support. Where the curve doesn't jump, the peak is "at" the support.
 - A moment that reaches 0 and goes back hasn't changed sign, even at a hinge, and nor has one that
@@ -70,6 +68,7 @@
 - `--answers` leaves out the five steps and the diagrams, and changes nothing else.
 - A stiffness or a modulus that isn't above 0, or a second one for the whole beam, is a mistake on
   its line. If either is missing from several stretches, the refusal names the leftmost.
+- The bending stress is the greatest anywhere on the beam, even where the moment isn't greatest.
 - At a step in the modulus the weaker side counts, as "just left" or "just right". If the moment
   jumps there too, each side's moment is divided by that side's own modulus.
 - If sagging and hogging tie for the greatest stress, both are named.
