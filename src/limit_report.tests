@@ -26,6 +26,14 @@ test "a spring's give counts, even if the beam doesn't bend" {
     == "span A to B fails moves 1.5 may move 1 The beam fails."
 }
 
+test "a hinge doesn't make an overhang" {
+  arm = "fixed at 0; point 3 at 1; limit 4"
+  expect judged("length 1; {arm}")
+    == "overhang right of A fails moves 1 may move 0.5 The beam fails."
+  expect judged("length 6; {arm}; hinge at 1; roller at 6")
+    == "span A to B passes moves 1 may move 1.5 The beam passes."
+}
+
 test "one span that fails is enough, wherever it is" {
   expect judged("length 3; fixed at 1; point 9 at 0; limit 1")
     == "overhang left of A fails moves 3 may move 2 "

@@ -192,6 +192,7 @@ test "the owner's answer keys" with scenarios {
     ("built_in", "--answers"),
     ("plated", ""),
     ("stepped", "--answers"),
+    ("weak_ends", "--answers"),
   )
   described = key_file("{name}.beam")
   input = if name == "joist" { "" } else { described }
