@@ -211,6 +211,20 @@ test "a question that's a mistake is refused on its line" with scenarios {
   })
 }
 
+test "a limit that's written as a fraction or a distance is refused on its line" with scenarios {
+  with_tool(() => {
+    advice = "the limit has to be above 1, and 1 in 360 is written 'limit 360'"
+    (held, load) = ("stiffness 5000\npin at 0\nroller at 6", "spread 40 from 0 to 6")
+    for limit in ["1/360", "0.02"] {
+      expect run_command("", input: "units kN m\nlength 6\n{held}\n{load}\nlimit {limit}\n")
+        == refusal("line 7: {advice}")
+    }
+
+    expect run_command("--answers", input: "length 6\nlimit 1\n{held}\npoint 12 at 2\n")
+      == refusal("line 2: {advice}")
+  })
+}
+
 test "a modulus that's a mistake, or covers only part of the beam, is refused" with scenarios {
   with_tool(() => {
     (start, rest) = ("length 6\nstiffness 5000", "pin at 0\nroller at 6\npoint 12 at 2")
