@@ -4,6 +4,7 @@ import unicode
 import ./beam { Beam, Load, Lump, Modulus, Section, Spread, Stretch, Support, SupportKind, Units }
 import ./notation
 import ./ratio { Ratio }
+import ./sag_limit { Limit }
 
 // The moduli and the questions are kept apart from the beam, so they can't affect how it's solved.
 pub data Description {
@@ -14,7 +15,7 @@ pub data Description {
 
 pub data Questions {
   places: List<Ratio> = [],  // on the beam, from left to right, and each only once
-  limit: Ratio? = none,      // above 0: a span may move its length divided by this
+  limit: Limit? = none,      // a span may move its length divided by this
 }
 
 pub data Mistake { line: Int?, message: Text }
@@ -48,7 +49,7 @@ type Entry =
   | hinge(Ratio)
   | load(Load)
   | ask(Ratio)
-  | limit(Ratio)
+  | limit(Limit)
 
 pub fn read(text: Str) -> Description {
   var entries = List<(Int, Entry)>()
@@ -113,7 +114,8 @@ fn read_entry(words: [Str]) -> Entry {
     (:spread, [size, "from", start, "to", end]) => spread(size, size, start, end)
     (:spread, [first, "to", last, "from", start, "to", end]) => spread(first, last, start, end)
     (:ask, ["at", x]) => :ask(number(x))
-    (:limit, [value]) => :limit(positive(value, "the limit"))
+    (:limit, [value]) =>
+      :limit(Limit.of(number(value)) else complain("the limit has to be above 0"))
     else => complain("write this line like {keyword.example}")
   }
 }
@@ -154,7 +156,7 @@ type Draft {
   hinges: List<Ratio> = [],
   loads: List<Load> = [],
   asked: List<Ratio> = [],
-  limit: Ratio? = none,
+  limit: Limit? = none,
 }
 
 fn Draft.add(edit self, entry: Entry) {

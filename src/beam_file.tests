@@ -28,7 +28,8 @@ test "every kind of line is read, in any order" {
     units kN m
     length 10
     """
-  expect read(text).questions == Questions { places: [whole(3), whole(10)], limit: whole(360) }
+  expect read(text).questions
+    == Questions { places: [whole(3), whole(10)], limit: Limit.of(whole(360)) }
   expect read(text).moduli == [
     Modulus { stretch: between(0, 1), size: whole(4) },
     Modulus { stretch: between(1, 5), size: whole(6) },

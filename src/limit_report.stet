@@ -3,11 +3,11 @@ import ./beam { Beam }
 import ./notation
 import ./page { Page }
 import ./peak_report { SpanSurveys }
-import ./ratio { Ratio }
-import ./sag_limit
+import ./ratio
+import ./sag_limit { Limit }
 import ./wording { worked }
 
-pub fn write(edit out: Page, subject: Beam, spans: [SpanSurveys], limit: Ratio) {
+pub fn write(edit out: Page, subject: Beam, spans: [SpanSurveys], limit: Limit) {
   claim out.text.starts_with((old out).text)
 
   length = wording.unit(subject, :length)
@@ -26,7 +26,7 @@ pub fn write(edit out: Page, subject: Beam, spans: [SpanSurveys], limit: Ratio) 
     if not verdict.passes { all_pass = false }
   }
 
-  out.heading("Sag limit of 1 in {notation.exact(limit)}")
+  out.heading("Sag limit of 1 in {notation.exact(limit.one_in)}")
   out.table(rows)
   out.paragraph("The beam {outcome(all_pass)}.")
 }

@@ -1,5 +1,5 @@
 import ./peak_model { Number }
-import ./ratio { fraction, whole }
+import ./ratio { Ratio, fraction, whole }
 import ./reading { Reader, section, ten_to }
 import ./samples { Exponent, Plan, answers_to, beam_of, named_spans }
 import ./solution

@@ -3,12 +3,27 @@ import ./beam { Span, Stretch }
 import ./peaks { Peak, Peaks }
 import ./ratio { Ratio }
 
+// The 360 of "1 in 360". One of 1 or less would let a span move its whole length.
+pub type Limit { pub readonly one_in: Ratio }
+  claim @one_in.top() > @one_in.bottom()
+
+pub fn Limit.of(one_in: Ratio) -> Limit? {
+  claim match result {
+    some(limit) => limit.one_in == one_in
+    none => one_in.top() <= one_in.bottom()
+  }
+
+  if one_in.sign() > 0 { Limit { one_in } } else { none }
+}
+
 // `furthest` is the greater of the sag and the lift, or none if there's neither.
 pub data Verdict { furthest: Peak?, allowed: Ratio, passes: Bool }
 
-pub fn judge(span: Span, sag: Peaks, limit: Ratio) -> Verdict {
-  require limit.sign() > 0
-  claim is_allowance(result.allowed, span, limit)
+pub fn judge(span: Span, sag: Peaks, limit: Limit) -> Verdict {
+  claim is_allowance(result.allowed, span, limit.one_in)
+
+  // Whatever the limit, a span may never move its whole length, or an overhang twice its own.
+  claim if span.stretch.start.is_below(span.stretch.end) { is_within_reach(result.allowed, span) }
 
   // Neither the sag nor the lift gets past, by however little.
   claim if result.passes {
@@ -20,7 +35,8 @@ pub fn judge(span: Span, sag: Peaks, limit: Ratio) -> Verdict {
     or goes_past(sag.positive, result.allowed)
     or goes_past(sag.negative, result.allowed)
 
-  allowed = may_move(span, limit)
+  allowed = may_move(span, limit.one_in)
+  proof dividing_shrinks(allowed, span, limit)
   passes = is_allowed(sag.positive, allowed) and is_allowed(sag.negative, allowed)
   Verdict { furthest: greater(sag), allowed, passes }
 }
@@ -33,6 +49,12 @@ spec fn is_allowance(allowed: Ratio, span: Span, limit: Ratio) -> Bool {
     lengths * ratio.gap(start, end) * limit.bottom(),
     start.bottom() * end.bottom() * limit.top(),
   )
+}
+
+spec fn is_within_reach(allowed: Ratio, span: Span) -> Bool {
+  Stretch { start, end } = span.stretch
+  lengths = if span.kind is :between(_) { 1 } else { 2 }
+  allowed.top() * start.bottom() * end.bottom() < lengths * ratio.gap(start, end) * allowed.bottom()
 }
 
 spec fn stays_within(found: Peak?, allowed: Ratio) -> Bool {
@@ -70,4 +92,18 @@ fn may_move(span: Span, limit: Ratio) -> Ratio {
 fn greater(sag: Peaks) -> Peak? {
   (some(down), some(up)) = (sag.positive, sag.negative) else return sag.positive else sag.negative
   if down.size.compare(up.size) < 0 { up } else { down }
+}
+
+proof fn dividing_shrinks(allowed: Ratio, span: Span, limit: Limit) {
+  require is_allowance(allowed, span, limit.one_in)
+  claim if ratio.gap(span.stretch.start, span.stretch.end) > 0 { is_within_reach(allowed, span) }
+
+  Stretch { start, end } = span.stretch
+  lengths = if span.kind is :between(_) { 1 } else { 2 }
+  quotient_is_below(allowed, lengths * ratio.gap(start, end), start.bottom() * end.bottom(), limit)
+}
+
+proof fn quotient_is_below(quotient: Ratio, top: Int, bottom: Int, limit: Limit) {
+  require quotient.is_fraction(top * limit.one_in.bottom(), bottom * limit.one_in.top())
+  claim if top > 0 { quotient.top() * bottom < top * quotient.bottom() }
 }
