@@ -64,7 +64,8 @@ None.
   greater of its sag and its lift, from the unloaded beam, so a spring's give counts. It passes if
   that's no more than it may move, by the true values and not the printed digits.
 - The beam passes if all its spans and overhangs do. One that fails still exits with 0.
-- A limit that isn't above 0, or a second limit, is a mistake on its line.
+- A limit of 1 or less is a mistake on its line, and the refusal says how to write 1 in 360. A
+  second limit is a mistake too.
 - `--answers` leaves out the five steps and the diagrams, and changes nothing else.
 - A stiffness or a modulus that isn't above 0, or a second one for the whole beam, is a mistake on
   its line. If either is missing from several stretches, the refusal names the leftmost.

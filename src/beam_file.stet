@@ -114,8 +114,7 @@ fn read_entry(words: [Str]) -> Entry {
     (:spread, [size, "from", start, "to", end]) => spread(size, size, start, end)
     (:spread, [first, "to", last, "from", start, "to", end]) => spread(first, last, start, end)
     (:ask, ["at", x]) => :ask(number(x))
-    (:limit, [value]) =>
-      :limit(Limit.of(number(value)) else complain("the limit has to be above 0"))
+    (:limit, [value]) => :limit(above_one(value))
     else => complain("write this line like {keyword.example}")
   }
 }
@@ -140,6 +139,11 @@ fn positive(word: Str, what: Str) -> Ratio {
   value = number(word)
   if value.sign() <= 0 { complain("{what} has to be above 0") }
   value
+}
+
+fn above_one(word: Str) -> Limit {
+  Limit.of(number(word))
+    else complain("the limit has to be above 1, and 1 in 360 is written {Keyword.limit.example}")
 }
 
 fn label(word: Str) -> Text { printf.replace_control_chars(word) }

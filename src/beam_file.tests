@@ -96,8 +96,10 @@ test "a mistake is reported with its line" {
     ("length 4; couple 1 at 2; hinge at 2", "3: a couple can't be at a hinge"),
     ("ask at 4.5; length 4", "1: 4.5 is off the beam"),
     ("length 4; ask at 0; ask at -1e-99", "3: -0.000"),
-    ("length 4; limit 0", "2: the limit has to be above 0"),
-    ("length 4; limit -360", "2: the limit has to be above 0"),
+    ("length 4; limit 0", "2: the limit has to be above 1"),
+    ("length 4; limit -360", "2: the limit has to be above 1"),
+    ("length 4; limit 360/360", "2: the limit has to be above 1"),
+    ("length 4; stiffness 1; limit 1.{"0".repeat(60)}1", "accepted"),
     ("limit 360; length 4; limit 360", "3: the limit is already given"),
     ("length 4; limit 1 in 360", "2: write this line like 'limit 360'"),
     ("length 4; ask 3", "2: write this line like 'ask at 3'"),

@@ -35,9 +35,9 @@ test "a hinge doesn't make an overhang" {
 }
 
 test "one span that fails is enough, wherever it is" {
-  expect judged("length 3; fixed at 1; point 9 at 0; limit 1")
-    == "overhang left of A fails moves 3 may move 2 "
-      + "overhang right of A passes moves 0 may move 4 The beam fails."
+  expect judged("length 3; fixed at 1; point 9 at 0; limit 2")
+    == "overhang left of A fails moves 3 may move 1 "
+      + "overhang right of A passes moves 0 may move 2 The beam fails."
 }
 
 // The greater of the sag and the lift, by the model.
@@ -56,13 +56,17 @@ fn reach(name: Str, stretch: beam.Stretch) -> Ratio {
 
 type Hair = Int where -1 <= it <= 1
 
-// The limit is set so that one span is right at it, or to either side of it in the 40th place.
 test "the printed verdicts are the model's, however close they are" (
   plan: Plan,
   exponent: Exponent,
   which: u8,
   hair: Hair,
 ) {
+  check_verdicts(plan, exponent, which, hair)
+}
+
+// The limit is set so that one span is right at it, or to either side of it in the 40th place.
+fn check_verdicts(plan: Plan, exponent: Exponent, which: u8, hair: Hair) {
   lines = "units kN m; {plan.text(exponent)}"
   solved = solution.solve(beam_of(lines)) catch _ { return }
   sag = solved.answer.curve(piece => piece.sag)
@@ -77,6 +81,14 @@ test "the printed verdicts are the model's, however close they are" (
   var limit = whole(360)
   if not target.is_zero() { limit = reach(spans[chosen].0, spans[chosen].1).div(target) }
   limit = limit.mul(whole(1).add(ten_to(-40).mul(whole(hair))))
+
+  // If the span moves too far for any limit, it's tried under light loads, and under these with the
+  // loosest of limits.
+  if limit.is_at_most(whole(1)) {
+    check_verdicts(plan, -9, which, hair)
+    limit = whole(1).add(ten_to(-40))
+  }
+
   printed = answers_to("{lines}; limit {limit.numerator}/{limit.denominator}") else ""
   var text = Reader(section(printed, "Sag limit of 1 in ")), has_failed = false
   for i, (name, stretch) in spans {

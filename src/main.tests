@@ -119,7 +119,7 @@ test "a damaged description neither crashes nor hangs" (position: u16, new_byte:
   })
 }
 
-type Limit = Int where 1 <= it <= 1000
+type Limit = Int where 2 <= it <= 1000
 
 test "ask and limit lines add their own sections, and change nothing else" (
   plan: Plan,

@@ -13,7 +13,7 @@ pub fn Limit.of(one_in: Ratio) -> Limit? {
     none => one_in.top() <= one_in.bottom()
   }
 
-  if one_in.sign() > 0 { Limit { one_in } } else { none }
+  if ratio.one().is_below(one_in) { Limit { one_in } } else { none }
 }
 
 // `furthest` is the greater of the sag and the lift, or none if there's neither.
