@@ -193,6 +193,8 @@ test "the owner's answer keys" with scenarios {
     ("plated", ""),
     ("stepped", "--answers"),
     ("weak_ends", "--answers"),
+    ("lifts_off", "--answers"),
+    ("two_pull_down", "--answers"),
   )
   described = key_file("{name}.beam")
   input = if name == "joist" { "" } else { described }

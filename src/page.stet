@@ -24,6 +24,13 @@ pub fn Page.paragraph(edit self, words: Str) {
   @flow("", "", words.words().map(word => Text(word)))
 }
 
+// A paragraph in which each sentence has one line to itself.
+pub fn Page.sentences(edit self, sentences: [Text]) {
+  if sentences.is_empty() { return }
+  @gap()
+  for sentence in sentences { @text.add("{sentence}\n") }
+}
+
 pub fn Page.line(edit self, line: Str) { @text.add("  {line}".trim_end() + "\n") }
 
 // Writes `lead` and then the parts. A long line breaks between parts, and lines up after `lead`.

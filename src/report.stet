@@ -1,6 +1,7 @@
 // Writes out a solved beam: the question, the working and the answers.
+import ./answer { Reaction }
 import ./audit
-import ./beam { Beam, Load, Modulus }
+import ./beam { Beam, Load, Modulus, Support }
 import ./beam_file { Questions }
 import ./diagrams
 import ./limit_report
@@ -122,6 +123,7 @@ fn write_forces(edit out: Page, solved: Solution) {
   }
 
   out.table(rows)
+  out.sentences(pulling_down(subject.supports, solved.answer.reactions).map(i => warning(i)))
   sums = audit.totals(subject, solved.answer.reactions)
   out.paragraph("Check by plain statics, with turning effects taken about the left end:")
   out.table([
@@ -130,4 +132,25 @@ fn write_forces(edit out: Page, solved: Solution) {
     ["loads, clockwise", exact(sums.load_clockwise) + moment_unit],
     ["supports, anticlockwise", exact(sums.support_anticlockwise) + moment_unit],
   ])
+}
+
+// The supports that the beam would lift off if it only rested on them, from the left.
+fn pulling_down(supports: [Support], reactions: [Reaction]) -> List<Size> {
+  require supports.size == reactions.size
+  claim every i in 0..supports.size {
+    result.has(i)
+      == (supports[i].kind is :pin | :roller | :spring(_) and reactions[i].force.top() < 0)
+  }
+
+  var found = List<Size>()
+  for i, support in supports {
+    if support.kind is not :fixed and reactions[i].force.sign() < 0 { found.push(i) }
+  }
+
+  found
+}
+
+fn warning(index: Size) -> Text {
+  "Support {wording.letter(index)} pulls down. "
+    + "These answers hold only if the beam is fastened to it."
 }

@@ -3,7 +3,7 @@
 import ./beam { Lump, Section, Spread, Stretch, Support, SupportKind, Units }
 import ./ratio { Ratio, fraction, whole }
 import ./reading { Reader, section, ten_to }
-import ./samples { Exponent, Moduli, Plan, beam_of, description_of }
+import ./samples { Exponent, Moduli, Plan, answers_to, beam_of, description_of }
 import ./solution
 import ./stiffness_method
 
@@ -18,6 +18,7 @@ test "the printed support forces are the stiffness method's" (
   (units, force, moment) = if has_units { ("units kN m", "kN", "kN m") } else { ("", "", "") }
   report = write(solution.solve(beam_of("{units}; {plan.text(exponent)}")))
   var text = Reader(section(report, "Support forces"))
+  var pulling = List<Str>()
   var count = 0, total_up = whole(0), total_anticlockwise = whole(0)
   for i, outcome in outcomes {
     holder = plan.stations[i].holder
@@ -34,9 +35,14 @@ test "the printed support forces are the stiffness method's" (
     }
 
     expect clockwise == outcome.clockwise.mul(ten_to(exponent))
+    if holder is not :fixed and outcome.force_up.is_below(whole(0)) { pulling.push(letters[count]) }
     count += 1
     total_up = total_up.add(up)
     total_anticlockwise = total_anticlockwise.add(up.mul(x)).sub(clockwise)
+  }
+
+  for letter in pulling {
+    text.says("Support {letter} pulls down. These answers hold only if the beam is fastened to it.")
   }
 
   text.says("Check by plain statics, with turning effects taken about the left end:")
@@ -53,6 +59,23 @@ test "the printed support forces are the stiffness method's" (
 
   expect text.is_done()
 }
+
+fn warned_of(lines: Str) -> List<Text> {
+  printed = answers_to(lines) else panic("it's stable")
+  warnings = printed.lines().filter(line => line.contains(" pulls down."))
+  warnings.map(line => Text(line.cut_text(" pulls").0))
+}
+
+// The two loads balance about B, so A carries nothing.
+test "the least pull is warned of, but not a force of 0 or the least push" {
+  held = each("pin at 0", "roller at 0", "spring 5 at 0")
+  seesaw = "length 6; {held}; pin at 4; point 1 at 2; point 1 at 6"
+  expect warned_of("{seesaw}; point -1e-99 at 0") == ["Support A"]
+  expect warned_of(seesaw) == []
+  expect warned_of("{seesaw}; point 1e-99 at 0") == []
+}
+
+expect warned_of("length 4; fixed at 0; point -1 at 4") == []
 
 fn measure(edit text: Reader, unit: Str) -> Ratio {
   number = text.number()

@@ -77,3 +77,4 @@ code=0
 [ "$(grep -c ' at x = [0-9]*  *2 up$' held)" = 200 ]
 [ "$(grep -c ' at x = [0-9]*  *2 down$' held)" = 200 ]
 grep -q ' at x = 800  *1 up$' held
+[ "$(grep -c '^Support [A-Z]* pulls down\. .* fastened to it\.$' held)" = 200 ]

@@ -20,6 +20,8 @@ Support forces
                and a moment of 2.75 anticlockwise
   C at x = 12  3 up
 
+Support A pulls down. These answers hold only if the beam is fastened to it.
+
 Check by plain statics, with turning effects taken about the left end:
   loads, down              6
   supports, up             6
