@@ -24,6 +24,11 @@ test "a spike that's narrower than a column still shows" {
   expect rows[0] == Row { label: "50", picture: " ".repeat(20) + "#" + " ".repeat(40) }
 }
 
+test "a dip that takes in a column shows there" {
+  rows = shear_rows("length 6; fixed at 0; point 10 at 2.96; point -10 at 3.14; point 10 at 6")
+  for row in rows[..10] { expect row.picture == "#".repeat(30) + "  " + "#".repeat(29) }
+}
+
 // Each span is one column wide, and an inner one has a sagging moment of wL^2/24 in its middle.
 test "a hump between two columns still shows, though it isn't the highest" {
   pins = List.filled_by(61, i => "pin at {i}").join("; ")

@@ -195,6 +195,8 @@ test "the owner's answer keys" with scenarios {
     ("weak_ends", "--answers"),
     ("lifts_off", "--answers"),
     ("two_pull_down", "--answers"),
+    ("shear_dip", ""),
+    ("moment_dip", ""),
   )
   described = key_file("{name}.beam")
   input = if name == "joist" { "" } else { described }
