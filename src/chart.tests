@@ -1,4 +1,5 @@
 import ./beam { Stretch }
+import ./peak_model
 import ./peaks { Segment }
 import ./poly
 import ./ratio { fraction, whole }
@@ -58,9 +59,13 @@ test "a sag is drawn below the axis, and fits" (plan: Plan) {
 data Wave { width: Positive, is_narrow: Bool, line: [Small; 2], humps: [Small; 3] }
 
 fn curve_of(waves: [Wave]) -> List<Segment> {
+  stretched(waves, waves.map(wave => fraction(wave.width, if wave.is_narrow { 100 } else { 1 })))
+}
+
+fn stretched(waves: [Wave], widths: [Ratio]) -> List<Segment> {
   var curve = List<Segment>(), start = whole(0)
-  for wave in waves {
-    width = fraction(wave.width, if wave.is_narrow { 100 } else { 1 })
+  for i, wave in waves {
+    width = widths[i]
     t = poly.shifted_power(start, 1).scaled(whole(1).div(width))
     var formula = poly.constant(whole(wave.line[0])).add(t.scaled(whole(wave.line[1])))
     var hump = t.sub(t.mul(t)).scaled(whole(10))
@@ -93,4 +98,83 @@ test "the columns on either side of a place reach as far as the curve does" (wav
       expect reach.has(segment.formula.at(x))
     }
   }
+}
+
+// How many rows up a height is drawn. A height below the axis has none.
+fn rows_up(height: Ratio, step: Ratio) -> Int {
+  max(height.div(step).add(fraction(1, 2)).floor().to_int() else panic("it's on the chart"), 0)
+}
+
+// How high the curve goes on a stretch that may cut across its segments, by the model.
+fn height_within(curve: [Segment], window: Stretch) -> Ratio {
+  parts = curve.filter(each => each.stretch.overlaps(window)).map(each => {
+    start = ratio.higher(each.stretch.start, window.start)
+    Segment { ..each, stretch: Stretch { start, end: ratio.lower(each.stretch.end, window.end) } }
+  })
+
+  peak_model.top(parts).map(top => top.size.value()) else whole(0)
+}
+
+// Checks the shading on one side of the axis. `rows` run outward from it, `step` apart.
+fn check_side(curve: [Segment], rows: [Row], step: Ratio) {
+  length = curve[curve.size - 1].stretch.end
+  places = List.filled_by(61, i => length.mul(fraction(i, 60)))
+  shown = List.filled_by(61, i => rows.count(row => row.picture[i] == '#'))
+  own = places.map(x => {
+    sides = curve.filter(each => each.stretch.has(x)).map(each => rows_up(each.formula.at(x), step))
+    sides.max() else panic("it's on the curve")
+  })
+
+  // No hump is lost, and it goes to a column that was at least as high as the one across from it.
+  var may_show = own.map(height => List.filled(1, height))
+  for left in 0..60 {
+    hump =
+      rows_up(height_within(curve, Stretch { start: places[left], end: places[left + 1] }), step)
+    higher = [left, left + 1].filter(i => own[i] == max(own[left], own[left + 1]))
+    expect higher.any(i => shown[i] >= hump)
+    for i in higher { may_show[i].push(max(hump, own[i])) }
+  }
+
+  // Each column shows its own place or one of those humps, and is solid from the axis.
+  for i in 0..=60 {
+    expect may_show[i].has(shown[i])
+    expect rows[..shown[i]].all(row => row.picture[i] == '#')
+  }
+}
+
+fn check_shading(curve: [Segment]) {
+  rows = draw(peaks.survey(curve), :filled)
+  axis = rows.find_where(row => row.label == "0") else panic("there's an axis")
+  step = if rows.size > 1 {
+    exact_number(rows[0].label).sub(exact_number(rows[1].label))
+  } else {
+    whole(1)
+  }
+
+  check_side(curve, rows[..axis].reversed(), step)
+  check_side(
+    curve.map(each => Segment { ..each, formula: each.formula.neg() }),
+    rows[axis + 1..],
+    step,
+  )
+}
+
+test "a beam's shear and moment are shaded to each column's own place, or a hump beside it" (
+  plan: Plan,
+) {
+  solved = solution.solve(beam_of(plan.text())) catch _ { return }
+  check_shading(solved.answer.curve(piece => piece.shear))
+  check_shading(solved.answer.curve(piece => piece.moment))
+}
+
+// Stretches are a few quarters of a column wide, so they jump both on columns and between them, and
+// one is widened to fill the chart. Like a moment, each is at most a cubic.
+test "the same goes for a curve that's crowded with humps, dips and jumps" (
+  waves: [Wave; 8],
+  wide: u8,
+) {
+  var quarters = waves.map(wave => Int(wave.width))
+  quarters[Int(wide) % 8] += 240 - quarters.sum()
+  cubics = waves.map(wave => Wave { ..wave, humps: [wave.humps[0], wave.humps[1], 0] })
+  check_shading(stretched(cubics, quarters.map(each => fraction(each, 4))))
 }
