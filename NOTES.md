@@ -21,6 +21,7 @@ None.
 12. A stress is worked from the true moment, and not from its printed digits.
 13. The report says that a support pulls down just when it's a pin, roller or spring whose exact
     force is downward.
+14. Each shaded column shows the curve at its own place, or a hump beside it, and no hump is lost.
 
 ## Other rules that a user would notice
 - A beam on rollers alone is solved, since no load pushes along it. A pin and a roller give the same
@@ -46,8 +47,11 @@ None.
 - A range or an "about" has six decimal places, or more if it takes more to show six digits.
 - Peaks are given as positive sizes. Where a curve jumps, the peak is "just left" or "just right" of
   the place. If sagging and hogging tie for the greatest bending, both are named.
-- Diagrams round to the nearest row and column, so they're for shape and not for measuring. Every
-  hump and dip is drawn at its full height, even one that's narrower than a column.
+- Diagrams round to the nearest row and column, so they're for shape and not for measuring. The sag's
+  line takes in every hump and dip, even one that's narrower than a column.
+- A column of shear or moment is shaded to the curve at its own place, on both sides of a jump
+  there. A hump between two columns goes to the one that reaches further that way at its own place,
+  before rounding, or to the left one if they tie.
 - A span runs between neighboring supports of any kind, and an overhang from an outer support to a
   free end. Hinges divide neither, so an arm that ends at a hinge isn't an overhang. "Span by span"
   is left out if one span or overhang is the whole beam.

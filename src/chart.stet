@@ -15,11 +15,12 @@ pub type Style =
 
 pub data Row { label: Text, picture: Text }
 
-type Sample { column: Int, value: Ratio }
+// The place is counted in columns, and may fall between two.
+type Sample { place: Ratio, value: Ratio }
 
-pub fn column_of(x: Ratio, length: Ratio) -> Int {
-  nearest(x.mul(ratio.whole(last_column)).div(length))
-}
+pub fn column_of(x: Ratio, length: Ratio) -> Int { nearest(in_columns(x, length)) }
+
+fn in_columns(x: Ratio, length: Ratio) -> Ratio { x.mul(ratio.whole(last_column)).div(length) }
 
 // Halves round away from 0, so that a curve and its mirror image look alike.
 fn nearest(number: Ratio) -> Int {
@@ -30,10 +31,10 @@ fn nearest(number: Ratio) -> Int {
 pub fn draw(survey: Survey, style: Style) -> List<Row> {
   points = samples(survey)
   step = row_height(points)
-  var levels = List.filled(last_column + 1, List<Int>()), top = 0, bottom = 0
-  for point in points {
-    level = nearest(point.value.div(step))
-    levels[point.column].push(level)
+  heights = if style is :filled { shaded_heights(points) } else { nearest_heights(points) }
+  levels = heights.map(column => column.map(height => nearest(height.div(step))))
+  var top = 0, bottom = 0
+  for level in levels.flat_map(each => each) {
     top = max(top, level)
     bottom = min(bottom, level)
   }
@@ -47,6 +48,33 @@ pub fn draw(survey: Survey, style: Style) -> List<Row> {
 
   if style is :filled { rows.reverse() }
   rows
+}
+
+// For each column, the values that are nearer to it than to any other.
+fn nearest_heights(points: [Sample]) -> List<List<Ratio>> {
+  var heights = List.filled(last_column + 1, List<Ratio>())
+  for point in points { heights[nearest(point.place)].push(point.value) }
+  heights
+}
+
+// For each column, the values that it's shaded out to. One from between two columns goes to the one
+// that reaches further that way at its own place, so it only shows if it's beyond them both.
+fn shaded_heights(points: [Sample]) -> List<List<Ratio>> {
+  own = nearest_heights(points.filter(point => point.is_on_column()))
+  var heights = own
+  for point in points.filter(each => not each.is_on_column()) {
+    left = point.place.floor().to_int() else panic("it's on the chart")
+    goes_right = reaches_further(own[left + 1], own[left], is_upward: point.value.sign() > 0)
+    heights[if goes_right { left + 1 } else { left }].push(point.value)
+  }
+
+  heights
+}
+
+fn Sample.is_on_column(self) -> Bool { @place == ratio.from_integer(@place.floor()) }
+
+fn reaches_further(column: [Ratio], other: [Ratio], is_upward: Bool) -> Bool {
+  column.any(a => other.all(b => if is_upward { b.is_below(a) } else { a.is_below(b) }))
 }
 
 fn mark(level: Int, reached: [Int], style: Style) -> u8 {
@@ -70,7 +98,7 @@ fn samples(survey: Survey) -> List<Sample> {
     }
   }
 
-  points.map(point => Sample { column: column_of(point.x, length), value: point.value })
+  points.map(point => Sample { place: in_columns(point.x, length), value: point.value })
 }
 
 // The smallest of 1, 2 and 5 times a power of ten that fits the curve in.

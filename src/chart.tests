@@ -30,6 +30,15 @@ test "a dip that takes in a column shows there" {
   for row in rows[..10] { expect row.picture == "#".repeat(30) + "  " + "#".repeat(29) }
 }
 
+// The shear steps from 2 to 3 or the other way, with a spike of 9 in the step.
+test "a hump goes to the column that reaches further, even if it's nearer the other" {
+  rising = "point -7 at 20.1; point 6 at 20.2; point 3 at 60"
+  falling = "point -6 at 20.8; point 7 at 20.9; point 2 at 60"
+  (loads, column) = each((rising, 21), (falling, 20))
+  rows = shear_rows("length 60; fixed at 0; {loads}")
+  expect rows[0] == Row { label: "9", picture: "#".pad_start(column + 1).pad_end(61) }
+}
+
 // Each span is one column wide, and an inner one has a sagging moment of wL^2/24 in its middle.
 test "a hump between two columns still shows, though it isn't the highest" {
   pins = List.filled_by(61, i => "pin at {i}").join("; ")
