@@ -197,6 +197,7 @@ test "the owner's answer keys" with scenarios {
     ("two_pull_down", "--answers"),
     ("shear_dip", ""),
     ("moment_dip", ""),
+    ("half_way", "--answers"),
   )
   described = key_file("{name}.beam")
   input = if name == "joist" { "" } else { described }

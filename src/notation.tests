@@ -36,6 +36,8 @@ expect about(fraction(3, 8)) is none
 expect about(fraction(-2, 3)) == "-0.666667"
 expect about(fraction(1, 3000)) == "0.000333333"
 expect about(fraction(1, 1024)) == "0.000976563"
+expect about(fraction(-1, 1024)) == "-0.000976563"
+expect about(fraction(-975, 128)) == "-7.617188"
 
 expect signed_parts([(fraction(-1, 3), "x"), (whole(0), "y"), (whole(1), "z"), (whole(-1), "")])
   == ["-(1/3) x", "+ z", "- 1"]
