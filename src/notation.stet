@@ -42,15 +42,19 @@ pub spec fn is_exactly(text: [u8], number: Ratio) -> Bool {
   }
 }
 
-// Whether the text has at least six decimal places, and is within half of the last one.
+// Whether the text has at least six decimal places, and is the number rounded to the last one.
 pub spec fn is_about(text: [u8], number: Ratio) -> Bool {
   any read: Digits {
-    is_decimal(text, read.units, read.places)
-      and read.places >= 6
-      and (2 * read.units - 1) * number.bottom()
-        <= 2 * number.top() * big.power(10, read.places)
-        <= (2 * read.units + 1) * number.bottom()
+    is_decimal(text, read.units, read.places) and read.places >= 6 and is_rounded(read, number)
   }
+}
+
+// Whether the digits are the nearest to the number, or the further from 0 of two that are as near.
+pub spec fn is_rounded(read: Digits, number: Ratio) -> Bool {
+  low = (2 * read.units - 1) * number.bottom()
+  high = (2 * read.units + 1) * number.bottom()
+  twice = 2 * number.top() * big.power(10, read.places)
+  if number.top() < 0 { low < twice <= high } else { low <= twice < high }
 }
 
 // Reads a decimal such as -2.5 or 2.1e8, or a fraction such as 10/3.

@@ -15,6 +15,15 @@ test "a rounded number is within half a millionth" (top: i32, bottom: Bottom) {
   }
 }
 
+// A number over 2^n ends in a 5 by the nth place, so many of these are right on a half.
+type Halvings = Int where 7 <= it <= 12
+
+test "a number and its negative have the same digits" (top: u32, bottom: Bottom, n: Halvings) {
+  for size in [fraction(top, bottom), fraction(top, 1 << n)] {
+    expect about(size.neg()) == about(size).map(text => "-{text}")
+  }
+}
+
 expect read("0.1") == fraction(1, 10)
 expect read("-.5") == fraction(-1, 2)
 expect read("+10/4") == fraction(5, 2)

@@ -90,7 +90,8 @@ pub fn Reader.stretch(edit self) -> Stretch {
   Stretch { start, end: @number() }
 }
 
-// Reads a value and its unit. Unless it's a short decimal, the nearest one has to follow it.
+// Reads a value and its unit. Unless it's a short decimal, the nearest one has to follow it, with a
+// half rounded away from 0.
 pub fn Reader.value(edit self, unit: Str) -> Ratio {
   word = @word()
   value = exact_number(word)
@@ -103,7 +104,8 @@ pub fn Reader.value(edit self, unit: Str) -> Ratio {
     expect places_in(rounded) == places
     expect rounded.starts_with("-") == (value.sign() < 0)
     miss = decimal(rounded.trim_prefix("-")).sub(value.abs())
-    expect miss.abs().is_at_most(ten_to(-places).mul(fraction(1, 2)))
+    half = ten_to(-places).mul(fraction(1, 2))
+    expect half.neg().is_below(miss) and miss.is_at_most(half)
   }
 
   value
