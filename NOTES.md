@@ -22,6 +22,7 @@ None.
 13. The report says that a support pulls down just when it's a pin, roller or spring whose exact
     force is downward.
 14. Each shaded column shows the curve at its own place, or a hump beside it, and no hump is lost.
+15. A number and its negative have the same "about" digits.
 
 ## Other rules that a user would notice
 - A beam on rollers alone is solved, since no load pushes along it. A pin and a roller give the same
@@ -44,7 +45,8 @@ None.
   processor's soft break.
 - An exponent runs from -99 to 99. A larger number can be written out in full.
 - A number is printed as a decimal if its decimal ends, and otherwise as a fraction.
-- A range or an "about" has six decimal places, or more if it takes more to show six digits.
+- A range or an "about" has six decimal places, or more if it takes more to show six digits. An
+  "about" rounds a half away from 0.
 - Peaks are given as positive sizes. Where a curve jumps, the peak is "just left" or "just right" of
   the place. If sagging and hogging tie for the greatest bending, both are named.
 - Diagrams round to the nearest row and column, so they're for shape and not for measuring. The sag's

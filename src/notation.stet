@@ -119,19 +119,9 @@ pub fn about(number: Ratio) -> Text? {
 
   places = places_to_show(number)
   if places_to_end(number) is some(needed) and needed <= places { return none }
-  shifted = number.mul(power_of_ten(places))
-  half = ratio.fraction(1, 2)
-  raised = shifted.add(half)
-  units = raised.floor()
+  units = number.round_at(places)
   text = fixed(units, places)
-  proof rounds_to_nearest(
-    text,
-    number,
-    Digits { units: units.value(), places },
-    shifted,
-    half,
-    raised,
-  )
+  proof reads_as_about(text, number, Digits { units: units.value(), places })
   text
 }
 

@@ -150,6 +150,12 @@ pub fn Ratio.floor_at(self, places: Size) -> Integer {
   (shifted.div_rem_floor(@denominator) else panic("a denominator isn't 0")).quotient
 }
 
+// The same, but to the nearest, with a half rounded away from 0.
+pub fn Ratio.round_at(self, places: Size) -> Integer {
+  shifted = @numerator.mul(Integer.from_int(10).pow(places))
+  shifted.div_rounded(@denominator, :half_up) else panic("a denominator isn't 0")
+}
+
 // The greatest whole number that isn't above this one.
 pub fn Ratio.floor(self) -> Integer {
   claim result.value() * @bottom() <= @top() < (result.value() + 1) * @bottom()
@@ -200,8 +206,3 @@ pub proof fn quotient_of_fraction(quotient: Ratio, a: Ratio, top: Int, bottom: I
 }
 
 pub proof fn product_is_zero(a: Int, b: Int) { claim (a * b == 0) == (a == 0 or b == 0) }
-
-pub proof fn same_fraction(number: Ratio, top: Int, bottom: Int, new_top: Int, new_bottom: Int) {
-  require number.is_fraction(top, bottom), bottom > 0, top * new_bottom == new_top * bottom
-  claim number.is_fraction(new_top, new_bottom)
-}
