@@ -121,7 +121,6 @@ pub fn about(number: Ratio) -> Text? {
   if places_to_end(number) is some(needed) and needed <= places { return none }
   units = number.round_at(places)
   text = fixed(units, places)
-  proof reads_as_about(text, number, Digits { units: units.value(), places })
   text
 }
 

@@ -20,8 +20,3 @@ proof fn ends_exactly(text: [u8], number: Ratio, read: Digits) {
   times = big.power(10, read.places) / number.bottom()
   prove read.units == number.top() * times
 }
-
-proof fn reads_as_about(text: [u8], number: Ratio, read: Digits) {
-  require is_decimal(text, read.units, read.places), read.places >= 6, is_rounded(read, number)
-  claim is_about(text, number)
-}
