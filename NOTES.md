@@ -49,8 +49,8 @@ None.
   "about" rounds a half away from 0.
 - Peaks are given as positive sizes. Where a curve jumps, the peak is "just left" or "just right" of
   the place. If sagging and hogging tie for the greatest bending, both are named.
-- Diagrams round to the nearest row and column, so they're for shape and not for measuring. The sag's
-  line takes in every hump and dip, even one that's narrower than a column.
+- Diagrams round to the nearest row and column, so they're for shape and not for measuring. The
+  sag's line takes in every hump and dip, even one that's narrower than a column.
 - A column of shear or moment is shaded to the curve at its own place, on both sides of a jump
   there. A hump between two columns goes to the one that reaches further that way at its own place,
   before rounding, or to the left one if they tie.
