@@ -34,10 +34,15 @@ test "a beam that's refused gets a reason and no answers" with scenarios {
     expect run_command("", input: "{propped}\npoint 1 at 9")
       == refusal("line 7: 9 is off the beam, which runs from 0 to 8")
     expect run_command("", input: "") == refusal("the beam needs a length, such as 'length 10'")
-    expect run_command("", input: "{propped}\nhinge at 2\nhinge at 5") == refusal(
+    swings = refusal(
       "the beam could swing freely from x = 2 to 5 and from x = 5 to 8. "
         + "It needs another support there, or one that's fixed"
     )
+    expect run_command("", input: "{propped}\nhinge at 2\nhinge at 5") == swings
+
+    // The only load is on the part that's held.
+    chain = "length 8\nstiffness 1\nfixed at 0\nhinge at 2\nhinge at 5\nroller at 8\n"
+    expect run_command("", input: "{chain}point 1 at 1\n") == swings
   })
 }
 
@@ -51,8 +56,8 @@ test "a comment doesn't swallow the load on the next line" with scenarios {
 
 test "a missing file exits with 2, and the help shows how to describe a beam" with scenarios {
   with_tool(() => {
-    expect run_command("x")
-      == CommandResult { exit_code: 2, stderr: "beams: \"x\": no such file or folder\n" }
+    expect run_command("missing.beam")
+      == CommandResult { exit_code: 2, stderr: "beams: \"missing.beam\": no such file or folder\n" }
     expect run_command("--help").stdout.contains("\nspread 2 from 0 to 6  ")
     expect run_command("--help").stdout.contains("\nmodulus 0.0004  ")
     expect run_command("--help").stdout.contains("\nask at 3  ")
@@ -178,31 +183,28 @@ fn key_file(wanted: Str) -> Str {
   found.1.utf8() else panic("it's text")
 }
 
-test "the owner's answer keys" with scenarios {
-  (name, arguments) = each(
-    ("at_the_limit", ""),
-    ("joist", "joist.beam --answers"),
-    ("short_span", "--answers"),
-    ("hinged", "--answers"),
-    ("no_moment", "--answers"),
-    ("close_call", "--answers"),
-    ("millimeters", "--answers"),
-    ("joist_stress", "--answers"),
-    ("triangle", "--answers"),
-    ("built_in", "--answers"),
-    ("plated", ""),
-    ("stepped", "--answers"),
-    ("weak_ends", "--answers"),
-    ("lifts_off", "--answers"),
-    ("two_pull_down", "--answers"),
-    ("shear_dip", ""),
-    ("moment_dip", ""),
-    ("half_way", "--answers"),
-  )
-  described = key_file("{name}.beam")
-  input = if name == "joist" { "" } else { described }
-  scenarios.run(main, autostart: false, files: [("joist.beam", key_file("joist.beam"))], () => {
-    expect run_command(arguments, input: input) == CommandResult { stdout: key_file("{name}.txt") }
+// Each name has a .beam and a .txt, so a file that's missing its partner fails the test.
+fn key_names() -> List<Text> {
+  Set.of(keys.map(((file, _)) => Text(file.cut_last('.').0))).keys()
+}
+
+// A key is a whole report, or one that was made with --answers and so has no working.
+test "the owner's answer keys, from a file and from standard input" with scenarios {
+  name = each(key_names())
+  (described, key) = (key_file("{name}.beam"), key_file("{name}.txt"))
+  option = if key.contains("\nStep 1. ") { "" } else { "--answers" }
+  scenarios.run(main, autostart: false, files: [("key.beam", described)], () => {
+    expect run_command("key.beam {option}") == CommandResult { stdout: key }
+    expect run_command(option, input: described) == CommandResult { stdout: key }
+  })
+}
+
+test "a pasted description may have capitals and any mix of line breaks" with scenarios {
+  pasted = "\u{feff}# A lintel\r\nUNITS kN m\r\nLength 6  # clear span\r\n\r\nSTIFFNESS 2E4\r"
+    + "Pin at 0 # wall\u{2028}Roller at +6.0\r\npoint 12 at 10/3"
+  with_tool(() => {
+    expect run_command("--answers -", input: pasted)
+      == CommandResult { stdout: key_file("lintel.txt") }
   })
 }
 
@@ -237,5 +239,15 @@ test "a modulus that's a mistake, or covers only part of the beam, is refused" w
       == refusal("the beam needs a modulus from 4 to 6, since it has one elsewhere")
     expect run_command("", input: "{start}\n{rest}\nmodulus 0\n")
       == refusal("line 6: a modulus has to be above 0")
+  })
+}
+
+test "the leftmost gap in the stiffness is named, ahead of any in the modulus" with scenarios {
+  with_tool(() => {
+    gaps = "modulus 1 from 1 to 6\nstiffness 5000 from 0 to 2\nstiffness 5000 from 3 to 5"
+    expect run_command("", input: "length 6\n{gaps}\npin at 0\nroller at 6\n") == refusal(
+      "the beam needs a stiffness (EI) from 2 to 3. If it's the same all along, 'stiffness 1' "
+        + "gives the right forces on rigid supports"
+    )
   })
 }
