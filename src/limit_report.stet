@@ -2,9 +2,10 @@
 import ./beam { Beam }
 import ./notation
 import ./page { Page }
-import ./peak_report { SpanSurveys }
+import ./peak_wording
 import ./ratio
 import ./sag_limit { Limit }
+import ./surveys { SpanSurveys }
 import ./wording { worked }
 
 pub fn write(edit out: Page, subject: Beam, spans: [SpanSurveys], limit: Limit) {
@@ -16,7 +17,7 @@ pub fn write(edit out: Page, subject: Beam, spans: [SpanSurveys], limit: Limit) 
     sag = each.surveys.sag
     verdict = sag_limit.judge(each.span, sag.peaks, limit)
     moved = match verdict.furthest {
-      some(peak) => peak_report.size_text(sag.curve, peak, length)
+      some(peak) => peak_wording.size_text(sag.curve, peak, length)
       none => worked(ratio.zero(), length)
     }
 

@@ -11,7 +11,7 @@ import ./solution
 fn written(lines: Str) -> Text {
   solved = solution.solve(beam_of(lines))
   var out = Page()
-  write(edit out, solved, find(solved.answer))
+  write(edit out, solved, Surveys.of(solved.answer))
   out.text
 }
 

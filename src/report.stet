@@ -7,11 +7,12 @@ import ./diagrams
 import ./limit_report
 import ./notation { exact }
 import ./page { Page }
-import ./peak_report { SpanSurveys }
+import ./peak_report
 import ./place_report
 import ./sign_report
 import ./solution { Solution }
 import ./steps
+import ./surveys { SpanSurveys, Surveys }
 import ./wording { direction, given, unit, worked }
 
 pub fn write(
@@ -38,7 +39,7 @@ fn without_questions(
 ) -> (Page, List<SpanSurveys>) {
   var out = Page()
   write_beam(edit out, solved.beam, moduli)
-  surveys = peak_report.find(solved.answer)
+  surveys = Surveys.of(solved.answer)
   if shows_working {
     steps.write(edit out, solved)
     diagrams.write(edit out, solved, surveys)

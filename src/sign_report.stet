@@ -2,7 +2,7 @@
 import ./answer { Answer }
 import ./notation { exact }
 import ./page { Page }
-import ./peak_report
+import ./peak_wording
 import ./signs
 
 pub fn write(edit out: Page, found: Answer) {
@@ -15,8 +15,8 @@ pub fn write(edit out: Page, found: Answer) {
   out.table(changes.map(change => {
     way = if change.to_positive { "hogging to sagging" } else { "sagging to hogging" }
     place = match change.passage {
-      :through(x) => peak_report.place_text(slope, :at(x))
-      :along(stretch) => peak_report.place_text(slope, :along(stretch))
+      :through(x) => peak_wording.place_text(slope, :at(x))
+      :along(stretch) => peak_wording.place_text(slope, :along(stretch))
       :jump(x) => "in a jump at x = {exact(x)}"
     }
 
