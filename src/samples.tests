@@ -40,6 +40,9 @@ pub data Station {
 // A generated beam. `overall` is a spread load on all of it, on top of each span's own.
 pub data Plan { stations: [Station; 5], last: Positive, overall: Small }
 
+// What a report should call a plan's supports, from the left.
+pub const letters: [Str] = ["A", "B", "C", "D", "E"]
+
 pub fn Plan.thirds_at(self, i: Int) -> Int { @stations[..i].sum(each => Int(each.thirds_to_next)) }
 
 // A hinge is left out wherever a description can't have one.

@@ -1,10 +1,10 @@
 // Writes out the sketch of the beam, with its shear, moment and sag lined up below it.
-import ./chart { Row }
-import ./page { Page }
-import ./sketch
-import ./solution { Solution }
-import ./surveys { Surveys }
-import ./wording { Quantity }
+import ../chart { Row }
+import ../page { Page }
+import ../sketch
+import ../solution { Solution }
+import ../surveys { Surveys }
+import ../wording { Quantity }
 
 type Diagram { title: Text, quantity: Quantity, rows: List<Row> }
 

@@ -1,13 +1,13 @@
 // Writes out the working, from the very formulas and steps that gave the answer.
-import ./brackets { Formula, Term }
-import ./linear { Sum, Unknown }
-import ./macaulay { Reason }
-import ./notation { exact }
-import ./page { Page }
-import ./poly
-import ./ratio { Ratio }
-import ./solution { Solution }
-import ./wording { letter }
+import ../brackets { Formula, Term }
+import ../linear { Sum, Unknown }
+import ../macaulay { Reason }
+import ../notation { exact }
+import ../page { Page }
+import ../poly
+import ../ratio { Ratio }
+import ../solution { Solution }
+import ../wording { letter }
 
 pub fn write(edit out: Page, solved: Solution) {
   write_unknowns(edit out, solved)

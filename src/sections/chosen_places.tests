@@ -1,7 +1,7 @@
-import ./ratio { fraction }
-import ./reading { Reader, section }
-import ./samples { Exponent, Plan, answers_to, beam_of }
-import ./solution
+import ../ratio { fraction }
+import ../reading { Reader, section }
+import ../samples { Exponent, Plan, answers_to, beam_of }
+import ../solution
 
 fn chosen(lines: Str) -> Text {
   section(answers_to(lines) else panic("it's stable"), "At chosen places").join("\n")

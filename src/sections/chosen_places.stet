@@ -1,10 +1,10 @@
 // Writes out the shear, moment, slope and sag at each place that was asked for.
-import ./notation { exact }
-import ./page { Page }
-import ./peaks { Value }
-import ./ratio { Ratio }
-import ./solution { Solution }
-import ./wording { unit, worked }
+import ../notation { exact }
+import ../page { Page }
+import ../peaks { Value }
+import ../ratio { Ratio }
+import ../solution { Solution }
+import ../wording { unit, worked }
 
 pub fn write(edit out: Page, solved: Solution, places: [Ratio]) {
   claim out.text.starts_with((old out).text)

@@ -1,9 +1,9 @@
 // Writes out where the bending moment changes sign.
-import ./answer { Answer }
-import ./notation { exact }
-import ./page { Page }
-import ./peak_wording
-import ./signs
+import ../answer { Answer }
+import ../notation { exact }
+import ../page { Page }
+import ../peak_wording
+import ../signs
 
 pub fn write(edit out: Page, found: Answer) {
   out.heading("Where bending changes sign")

@@ -1,9 +1,9 @@
-import ./peak_model { Number }
-import ./ratio { Ratio, fraction, whole }
-import ./reading { Reader, section, ten_to }
-import ./samples { Exponent, Plan, answers_to, beam_of, named_spans }
-import ./solution
-import ./peaks
+import ../peak_model { Number }
+import ../peaks
+import ../ratio { Ratio, fraction, whole }
+import ../reading { Reader, section, ten_to }
+import ../samples { Exponent, Plan, answers_to, beam_of, named_spans }
+import ../solution
 
 fn judged(lines: Str) -> Text {
   printed = answers_to(lines) else panic("it's stable")

@@ -1,12 +1,12 @@
 // Writes out whether each span and overhang, and so the beam, keeps within the sag limit.
-import ./beam { Beam }
-import ./notation
-import ./page { Page }
-import ./peak_wording
-import ./ratio
-import ./sag_limit { Limit }
-import ./surveys { SpanSurveys }
-import ./wording { worked }
+import ../beam { Beam }
+import ../notation
+import ../page { Page }
+import ../peak_wording
+import ../ratio
+import ../sag_limit { Limit }
+import ../surveys { SpanSurveys }
+import ../wording { worked }
 
 pub fn write(edit out: Page, subject: Beam, spans: [SpanSurveys], limit: Limit) {
   claim out.text.starts_with((old out).text)

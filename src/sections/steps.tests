@@ -1,10 +1,10 @@
 // Reads the printed working back as algebra, and follows it as an apprentice would.
-import ./beam { Beam }
-import ./poly { Poly }
-import ./ratio { whole }
-import ./reading { Reader, exact_number, section }
-import ./samples { Plan, beam_of }
-import ./solution
+import ../beam { Beam }
+import ../poly { Poly }
+import ../ratio { whole }
+import ../reading { Reader, exact_number, section }
+import ../samples { Plan, beam_of }
+import ../solution
 
 fn printed(solved: Solution) -> Text {
   var out = Page()

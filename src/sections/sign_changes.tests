@@ -1,8 +1,8 @@
-import ./beam { Beam }
-import ./reading { Reader, section }
-import ./samples { Exponent, Pairing, Plan, beam_of }
-import ./sign_model
-import ./solution
+import ../beam { Beam }
+import ../reading { Reader, section }
+import ../samples { Exponent, Pairing, Plan, beam_of }
+import ../sign_model
+import ../solution
 
 fn written(found: Answer) -> List<Text> {
   var out = Page()
