@@ -21,7 +21,7 @@ pub fn six_peaks(subject: Beam, found: Surveys) -> List<List<Text>> {
 }
 
 // The rows for the greater of sagging and hogging. `bending` is the moment or the stress.
-pub fn greatest(bending: Survey, unit_text: Str) -> List<List<Text>> {
+pub fn greatest_rows(bending: Survey, unit_text: Str) -> List<List<Text>> {
   sides = greater_sides(bending.peaks)
   if sides.is_empty() { return [["The beam doesn't bend."]] }
   sides.flat_map(((name, peak)) => rows(name, bending.curve, peak, unit_text))

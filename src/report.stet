@@ -2,11 +2,14 @@
 import ./beam { Modulus }
 import ./beam_file { Questions }
 import ./page { Page }
-import ./peak_report
+import ./sections/beam_peaks
 import ./sections/chosen_places
 import ./sections/diagrams
+import ./sections/greatest_bending
+import ./sections/greatest_stress
 import ./sections/limit_verdicts
 import ./sections/sign_changes
+import ./sections/span_by_span
 import ./sections/steps
 import ./sections/support_forces
 import ./sections/the_beam
@@ -44,10 +47,11 @@ fn without_questions(
   }
 
   support_forces.write(edit out, solved)
-  peak_report.write(edit out, solved, surveys)
-  peak_report.write_stress(edit out, solved.beam, surveys.moment.curve, moduli)
+  beam_peaks.write(edit out, solved.beam, surveys)
+  greatest_bending.write(edit out, solved.beam, surveys.moment)
+  greatest_stress.write(edit out, solved.beam, surveys.moment.curve, moduli)
   spans = solved.beam.spans().map(span => surveys.on(span))
-  peak_report.write_spans(edit out, solved.beam, spans)
+  span_by_span.write(edit out, solved.beam, spans)
   sign_changes.write(edit out, solved.answer)
   (out, spans)
 }

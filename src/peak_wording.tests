@@ -1,4 +1,5 @@
 import ./beam { Beam }
+import ./page { Page }
 import ./peak_model { Number, Spot, Top, is_close }
 import ./ratio { Ratio }
 import ./reading { Reader, section, ten_to }
@@ -6,12 +7,16 @@ import ./report
 import ./samples {
   Exponent, Moduli, Pairing, Plan, answers_to, beam_of, description_of, named_spans,
 }
-import ./solution
+import ./sections/beam_peaks
+import ./sections/greatest_bending
+import ./solution { Solution }
 
 fn written(lines: Str) -> Text {
   solved = solution.solve(beam_of(lines))
+  found = Surveys.of(solved.answer)
   var out = Page()
-  write(edit out, solved, Surveys.of(solved.answer))
+  beam_peaks.write(edit out, solved.beam, found)
+  greatest_bending.write(edit out, solved.beam, found.moment)
   out.text
 }
 
