@@ -137,12 +137,12 @@ fn ends(piece: Piece, x: Ratio) -> Ends {
 }
 
 fn is_integrated(subject: Beam, piece: Piece) -> Bool {
-  section =
-    subject.sections.first_where(each => each.stretch.covers(piece.stretch)) else return false
+  zone =
+    subject.stiffnesses.first_where(each => each.stretch.covers(piece.stretch)) else return false
   piece.load == spread_load(subject, piece.stretch)
     and piece.shear.derivative() == piece.load.neg()
     and piece.moment.derivative() == piece.shear
-    and piece.slope.derivative().scaled(section.stiffness) == piece.moment.neg()
+    and piece.slope.derivative().scaled(zone.value) == piece.moment.neg()
     and piece.sag.derivative() == piece.slope
 }
 

@@ -7,7 +7,7 @@ import ./ratio { Ratio }
 pub data Beam {
   length: Ratio,
   units: Units?,
-  sections: List<Section>,  // from left to right, covering the beam once
+  stiffnesses: List<Zone>,  // from left to right, covering the beam once
   supports: List<Support>,  // from left to right, each in a place of its own
   hinges: List<Ratio>,      // the same, and never at an end, a fixed support or a couple
   loads: List<Load>,
@@ -19,11 +19,8 @@ pub data Units { force: Text, length: Text }
 // A stretch of the beam, with `start` below `end`.
 pub data Stretch { start: Ratio, end: Ratio }
 
-// A stretch of one stiffness, EI, which is above 0.
-pub data Section { stretch: Stretch, stiffness: Ratio }
-
-// A stretch of one section modulus, Z, which is above 0.
-pub data Modulus { stretch: Stretch, size: Ratio }
+// A stretch of one stiffness, EI, or of one section modulus, Z. The value is above 0.
+pub data Zone { stretch: Stretch, value: Ratio }
 
 pub data Support { at: Ratio, kind: SupportKind }
 
@@ -65,7 +62,7 @@ pub fn stretches_between(take places: List<Ratio>) -> List<Stretch> {
 // The stretches on which nothing starts, ends or acts, so that each curve is one polynomial.
 pub fn Beam.plain_stretches(self) -> List<Stretch> {
   var places = @hinges + @supports.map(support => support.at)
-  for section in @sections { places.extend([section.stretch.start, section.stretch.end]) }
+  for zone in @stiffnesses { places.extend([zone.stretch.start, zone.stretch.end]) }
   for load in @loads { places.append(load.places()) }
   stretches_between(places)
 }

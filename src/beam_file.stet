@@ -1,7 +1,7 @@
 // Reads the text that describes a beam, and refuses any that doesn't describe exactly one.
 import printf
 import unicode
-import ./beam { Beam, Load, Lump, Modulus, Section, Spread, Stretch, Support, SupportKind, Units }
+import ./beam { Beam, Load, Lump, Spread, Stretch, Support, SupportKind, Units, Zone }
 import ./notation
 import ./ratio { Ratio }
 import ./sag_limit { Limit }
@@ -9,7 +9,7 @@ import ./sag_limit { Limit }
 // The moduli and the questions are kept apart from the beam, so they can't affect how it's solved.
 pub data Description {
   beam: Beam,
-  moduli: List<Modulus>,  // none at all, or from left to right, covering the beam once
+  moduli: List<Zone>,  // none at all, or from left to right, covering the beam once
   questions: Questions,
 }
 
@@ -244,26 +244,26 @@ fn Draft.check_hinge_is_clear(self, at: Ratio) {
 fn Draft.finish(self) -> Beam {
   var supports = @supports
   supports.sort_with((a, b) => a.at.is_below(b.at))
-  sections = @stiffness.stretches(@length).map(part => {
+  stiffnesses = @stiffness.stretches(@length).map(part => {
     stiffness = @stiffness.value_on(part) else complain(
       "the beam needs a stiffness (EI) {from_to(part)}. If it's the same all along, 'stiffness 1' "
         + "gives the right forces on rigid supports"
     )
 
-    Section { stretch: part, stiffness }
+    Zone { stretch: part, value: stiffness }
   })
 
   hinges = ratio.sorted_distinct(@hinges)
-  Beam { length: @length, units: @units, sections, supports, hinges, loads: @loads }
+  Beam { length: @length, units: @units, stiffnesses, supports, hinges, loads: @loads }
 }
 
-fn Draft.moduli(self) -> List<Modulus> {
+fn Draft.moduli(self) -> List<Zone> {
   if @modulus.usual is none and @modulus.own.is_empty() { return [] }
   @modulus.stretches(@length).map(part => {
     size = @modulus.value_on(part)
       else complain("the beam needs a modulus {from_to(part)}, since it has one elsewhere")
 
-    Modulus { stretch: part, size }
+    Zone { stretch: part, value: size }
   })
 }
 

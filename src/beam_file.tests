@@ -31,17 +31,17 @@ test "every kind of line is read, in any order" {
   expect read(text).questions
     == Questions { places: [whole(3), whole(10)], limit: Limit.of(whole(360)) }
   expect read(text).moduli == [
-    Modulus { stretch: between(0, 1), size: whole(4) },
-    Modulus { stretch: between(1, 5), size: whole(6) },
-    Modulus { stretch: between(5, 10), size: whole(4) },
+    Zone { stretch: between(0, 1), value: whole(4) },
+    Zone { stretch: between(1, 5), value: whole(6) },
+    Zone { stretch: between(5, 10), value: whole(4) },
   ]
   expect read(text).beam == Beam {
     length: whole(10),
     units: Units { force: "kN", length: "m" },
-    sections: [
-      Section { stretch: between(0, 2), stiffness: whole(100) },
-      Section { stretch: between(2, 5), stiffness: whole(30_000) },
-      Section { stretch: between(5, 10), stiffness: whole(100) },
+    stiffnesses: [
+      Zone { stretch: between(0, 2), value: whole(100) },
+      Zone { stretch: between(2, 5), value: whole(30_000) },
+      Zone { stretch: between(5, 10), value: whole(100) },
     ],
     supports: [
       Support { at: whole(0), kind: :fixed },

@@ -1,6 +1,6 @@
 // Macaulay's method: integrates a beam's load four times, with the support forces left unknown,
 // and writes down one condition for each unknown.
-import ./beam { Beam }
+import ./beam { Beam, Zone }
 import ./brackets { Formula, Term }
 import ./linear { Sum }
 import ./ratio { Ratio }
@@ -60,8 +60,8 @@ pub fn work_out(subject: Beam) -> Working {
   load = brackets.formula(spreads.filter(term => term.start.is_below(end)))
   shear = load.integral(end).neg().plus(forces)
   moment = shear.integral(end).plus(couples)
-  stiffness = subject.sections[0].stiffness
-  bending = bending_of(moment, subject.sections)
+  stiffness = subject.stiffnesses[0].value
+  bending = bending_of(moment, subject.stiffnesses)
   slope = bending.integral(end).neg().plus(kinks + [first_slope])
   sag = slope.integral(end).plus([first_sag])
   var working = Working {
@@ -98,12 +98,12 @@ fn spread_terms(spread: beam.Spread) -> List<Term> {
   ]
 }
 
-// Scales the moment in each section by the first section's stiffness over its own.
-fn bending_of(moment: Formula, sections: [beam.Section]) -> Formula {
+// Scales the moment in each zone by the first zone's stiffness over its own.
+fn bending_of(moment: Formula, stiffnesses: [Zone]) -> Formula {
   var corrections = List<Term>(), scale_before = ratio.one()
-  for section in sections[1..] {
-    scale = sections[0].stiffness.div(section.stiffness)
-    change = moment.starting_at(section.stretch.start).scaled(scale.sub(scale_before))
+  for zone in stiffnesses[1..] {
+    scale = stiffnesses[0].value.div(zone.value)
+    change = moment.starting_at(zone.stretch.start).scaled(scale.sub(scale_before))
     corrections.extend(change.terms)
     scale_before = scale
   }

@@ -1,5 +1,5 @@
 // Puts the sections of a report in order. Each is written by its own module in sections/.
-import ./beam { Modulus }
+import ./beam { Zone }
 import ./beam_file { Questions }
 import ./page { Page }
 import ./sections/beam_peaks
@@ -18,7 +18,7 @@ import ./surveys { SpanSurveys, Surveys }
 
 pub fn write(
   solved: Solution,
-  moduli: [Modulus] = [],
+  moduli: [Zone] = [],
   asked: Questions = Questions {},
   shows_working: Bool = true,
 ) -> Text {
@@ -35,7 +35,7 @@ pub fn write(
 // Also returns each span's peaks, since they're costly to find again.
 fn without_questions(
   solved: Solution,
-  moduli: [Modulus],
+  moduli: [Zone],
   shows_working: Bool,
 ) -> (Page, List<SpanSurveys>) {
   var out = Page()

@@ -1,5 +1,5 @@
 // Beams for the tests of several modules.
-import ./beam { Beam, Lump, Section, Spread, Stretch, Support }
+import ./beam { Beam, Lump, Spread, Stretch, Support, Zone }
 import ./beam_file { Description }
 import ./ratio { Ratio }
 import ./report
@@ -127,8 +127,8 @@ pub fn Plan.paired(self, pairing: Pairing) -> Beam {
   length = half.length.add(half.length)
   sign = ratio.whole(if pairing is :opposed { -1 } else { 1 })
   var whole = Beam { ..half, length }
-  for section in reverse half.sections {
-    whole.sections.push(Section { ..section, stretch: mirror(section.stretch, length) })
+  for zone in reverse half.stiffnesses {
+    whole.stiffnesses.push(Zone { ..zone, stretch: mirror(zone.stretch, length) })
   }
 
   for support in reverse half.supports {

@@ -1,12 +1,12 @@
 // The bending stress along a beam, which is the moment at each place over the modulus there.
-import ./beam { Modulus, Stretch }
+import ./beam { Stretch, Zone }
 import ./peaks { Segment }
 import ./poly { Poly }
 import ./ratio { Ratio, in_order }
 
 // The stress has the moment's sign. Where the modulus steps, it may jump even if the moment
 // doesn't, so it needn't be greatest where the moment is.
-pub fn curve(moment: [Segment], moduli: [Modulus]) -> List<Segment> {
+pub fn curve(moment: [Segment], moduli: [Zone]) -> List<Segment> {
   claim every part in result {
     any bending in moment {
       any modulus in moduli { is_stress(part, bending, modulus) }
@@ -26,8 +26,8 @@ pub fn curve(moment: [Segment], moduli: [Modulus]) -> List<Segment> {
 }
 
 // Whether `part` is the moment over the modulus, at just the places that their stretches share.
-spec fn is_stress(part: Segment, bending: Segment, modulus: Modulus) -> Bool {
-  is_quotient(part.formula, bending.formula, modulus.size) and every x: Ratio {
+spec fn is_stress(part: Segment, bending: Segment, modulus: Zone) -> Bool {
+  is_quotient(part.formula, bending.formula, modulus.value) and every x: Ratio {
     is_on(part.stretch, x) == (is_on(bending.stretch, x) and is_on(modulus.stretch, x))
   }
 }
@@ -45,7 +45,7 @@ spec fn is_quotient(quotient: Poly, formula: Poly, size: Ratio) -> Bool {
     }
 }
 
-fn where_both_hold(bending: Segment, modulus: Modulus) -> Segment? {
+fn where_both_hold(bending: Segment, modulus: Zone) -> Segment? {
   claim (result is not none) == bending.stretch.overlaps(modulus.stretch)
   claim if result is some(part) { is_stress(part, bending, modulus) }
 
@@ -55,7 +55,7 @@ fn where_both_hold(bending: Segment, modulus: Modulus) -> Segment? {
     end: ratio.lower(bending.stretch.end, modulus.stretch.end),
   }
 
-  Segment { stretch, formula: divided(bending.formula, modulus.size) }
+  Segment { stretch, formula: divided(bending.formula, modulus.value) }
 }
 
 fn divided(formula: Poly, size: Ratio) -> Poly {

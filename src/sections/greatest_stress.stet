@@ -1,12 +1,12 @@
 // Writes out the greatest bending stress and where it is, if the beam has a modulus.
-import ../beam { Beam, Modulus }
+import ../beam { Beam, Zone }
 import ../page { Page }
 import ../peak_wording
 import ../peaks { Segment }
 import ../stress
 import ../wording { unit }
 
-pub fn write(edit out: Page, subject: Beam, moment: [Segment], moduli: [Modulus]) {
+pub fn write(edit out: Page, subject: Beam, moment: [Segment], moduli: [Zone]) {
   if moduli.is_empty() { return }
   stresses = peaks.survey(stress.curve(moment, moduli))
   out.heading("Greatest bending stress")

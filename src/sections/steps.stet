@@ -48,14 +48,14 @@ fn write_integrals(edit out: Page, solved: Solution) {
   out.formula("shear =", formula_parts(solved, working.shear))
   out.paragraph("Integrate. Add a step for each couple and each fixed support's moment.")
   out.formula("moment =", formula_parts(solved, working.moment))
-  if solved.beam.sections.size > 1 {
+  if solved.beam.stiffnesses.size > 1 {
     out.paragraph(
       "The stiffness varies, so let EI be the left end's, {exact(working.stiffness)}, and scale "
         + "the moment on each stretch by EI over that stretch's own stiffness. Where the scale "
         + "changes, add the change times the moment, rewritten in brackets that start there."
     )
-    out.table(solved.beam.sections.map(section => {
-      [wording.span(section.stretch), "scale {exact(working.stiffness.div(section.stiffness))}"]
+    out.table(solved.beam.stiffnesses.map(zone => {
+      [wording.span(zone.stretch), "scale {exact(working.stiffness.div(zone.value))}"]
     }))
 
     out.gap()

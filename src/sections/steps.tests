@@ -188,7 +188,7 @@ fn conditions_for(subject: Beam, text: Str) -> List<(Text, Algebra)> {
     if support.kind is :spring(rate) {
       no_sag.0 =
         "Spring {called} gives, so EI sag - EI R_{called} / {exact(rate)} = 0 at x = {exact(x)}."
-      no_sag.1.add("R_{called}", poly.constant(subject.sections[0].stiffness.div(rate).neg()))
+      no_sag.1.add("R_{called}", poly.constant(subject.stiffnesses[0].value.div(rate).neg()))
     }
 
     all.push(no_sag)
@@ -269,7 +269,7 @@ fn follow_substitutions(conditions: [Algebra], lines: [Text]) -> Map<Text, Algeb
 // What each unknown is said to stand for, and how large that is in the answer.
 fn meanings_for(solved: Solution) -> List<(Text, Text, Ratio)> {
   (subject, pieces) = (solved.beam, solved.answer.pieces)
-  stiffness = subject.sections[0].stiffness
+  stiffness = subject.stiffnesses[0].value
   var all = List<(Text, Text, Ratio)>()
   for i, reaction in solved.answer.reactions {
     all.push(("R_{letter(i)}", "the upward force from support {letter(i)}", reaction.force))

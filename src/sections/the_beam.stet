@@ -1,22 +1,14 @@
 // Writes out the beam as it was read, and which ways count as positive.
-import ../beam { Beam, Load, Modulus }
+import ../beam { Beam, Load, Zone }
 import ../notation { exact }
 import ../page { Page }
-import ../wording { direction, given }
+import ../wording { Quantity, direction, given }
 
-pub fn write(edit out: Page, subject: Beam, moduli: [Modulus]) {
+pub fn write(edit out: Page, subject: Beam, moduli: [Zone]) {
   out.heading("The beam")
   var rows: List<List<Text>> = [["length", given(subject, subject.length, :length)]]
-  for section in subject.sections {
-    stiffness = given(subject, section.stiffness, :stiffness)
-    rows.push(["stiffness", "{stiffness} {wording.span(section.stretch)}"])
-  }
-
-  for modulus in moduli {
-    size = given(subject, modulus.size, :modulus)
-    rows.push(["modulus", "{size} {wording.span(modulus.stretch)}"])
-  }
-
+  for zone in subject.stiffnesses { rows.push(zone_row(subject, zone, :stiffness)) }
+  for zone in moduli { rows.push(zone_row(subject, zone, :modulus)) }
   for i, support in subject.supports {
     kind = match support.kind {
       :pin => "pin"
@@ -36,6 +28,10 @@ pub fn write(edit out: Page, subject: Beam, moduli: [Modulus]) {
       + "and couples clockwise. A positive bending moment is sagging (it stretches the underside), "
       + "and a negative one is hogging."
   )
+}
+
+fn zone_row(subject: Beam, zone: Zone, quantity: Quantity) -> List<Text> {
+  [Text(quantity.name), "{given(subject, zone.value, quantity)} {wording.span(zone.stretch)}"]
 }
 
 fn load_row(subject: Beam, load: Load) -> List<Text> {

@@ -1,5 +1,5 @@
 // Reads the printed beam back, and compares it with what was described.
-import ../beam { Lump, Section, Spread, Support, SupportKind }
+import ../beam { Lump, Spread, Support, SupportKind, Zone }
 import ../ratio { Ratio }
 import ../reading { Reader, section }
 import ../samples { Moduli, Plan, beam_of, description_of, letters }
@@ -51,14 +51,14 @@ test "the beam that's printed is the one that was described" (plan: Plan, drawn:
   var text = Reader(section(out.text, "The beam"))
   text.says("length")
   expect measure(edit text, "m") == subject.length
-  for each in subject.sections {
+  for each in subject.stiffnesses {
     text.says("stiffness")
-    expect Section { stiffness: measure(edit text, "kN m^2"), stretch: text.stretch() } == each
+    expect Zone { value: measure(edit text, "kN m^2"), stretch: text.stretch() } == each
   }
 
   for each in moduli {
     text.says("modulus")
-    expect Modulus { size: measure(edit text, "m^3"), stretch: text.stretch() } == each
+    expect Zone { value: measure(edit text, "m^3"), stretch: text.stretch() } == each
   }
 
   for i, support in subject.supports {
