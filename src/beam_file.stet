@@ -40,11 +40,13 @@ table Keyword | example: Str {
   limit       | "'limit 360'"
 }
 
+// The two numbers that may differ from one stretch of the beam to the next.
+type Property = Keyword where it is :stiffness | :modulus
+
 type Entry =
   | length(Ratio)
   | units(Units)
-  | stiffness(Ratio, Stretch?)
-  | modulus(Ratio, Stretch?)
+  | property(Property, Ratio, Stretch?)
   | support(Support)
   | hinge(Ratio)
   | load(Load)
@@ -71,10 +73,7 @@ pub fn read(text: Str) -> Description {
     draft.add(entry) catch e { fail Mistake { line, message: e.message } }
   }
 
-  subject = draft.finish() catch e { fail Mistake { line: none, message: e.message } }
-  moduli = draft.moduli() catch e { fail Mistake { line: none, message: e.message } }
-  questions = Questions { places: ratio.sorted_distinct(draft.asked), limit: draft.limit }
-  Description { beam: subject, moduli, questions }
+  draft.finish() catch e { fail Mistake { line: none, message: e.message } }
 }
 
 // Pasted text may break its lines in any of Unicode's ways, and a comment has to end at each.
@@ -98,12 +97,10 @@ fn read_entry(words: [Str]) -> Entry {
   match (keyword, words[1..]) {
     (:length, [length]) => :length(positive(length, "the length"))
     (:units, [force, length]) => :units(Units { force: label(force), length: label(length) })
-    (:stiffness, [value]) => :stiffness(positive(value, "a stiffness"), none)
-    (:stiffness, [value, "from", start, "to", end]) =>
-      :stiffness(positive(value, "a stiffness"), stretch(start, end))
-    (:modulus, [value]) => :modulus(positive(value, "a modulus"), none)
-    (:modulus, [value, "from", start, "to", end]) =>
-      :modulus(positive(value, "a modulus"), stretch(start, end))
+    (:stiffness | :modulus, [value]) =>
+      :property(keyword, positive(value, "a {keyword.name}"), none)
+    (:stiffness | :modulus, [value, "from", start, "to", end]) =>
+      :property(keyword, positive(value, "a {keyword.name}"), stretch(start, end))
     (:pin, ["at", x]) => support(:pin, x)
     (:roller, ["at", x]) => support(:roller, x)
     (:fixed, ["at", x]) => support(:fixed, x)
@@ -154,8 +151,8 @@ type Draft {
   length: Ratio,
   has_length_line: Bool = false,
   units: Units? = none,
-  stiffness: Profile = Profile { name: "stiffness" },
-  modulus: Profile = Profile { name: "modulus" },
+  stiffness: Profile = Profile { property: :stiffness },
+  modulus: Profile = Profile { property: :modulus },
   supports: List<Support> = [],
   hinges: List<Ratio> = [],
   loads: List<Load> = [],
@@ -173,13 +170,10 @@ fn Draft.add(edit self, entry: Entry) {
       if @units is not none { complain("the units are already given") }
       @units = units
     }
-    :stiffness(value, part) => {
+    :property(property, value, part) => {
       if part is some(own) { @check_on_beam([own.start, own.end]) }
-      @stiffness.add(value, part)
-    }
-    :modulus(value, part) => {
-      if part is some(own) { @check_on_beam([own.start, own.end]) }
-      @modulus.add(value, part)
+      edit profile = if property is :stiffness { @stiffness } else { @modulus }
+      profile.add(value, part)
     }
     :support(added) => @add_support(added)
     :hinge(at) => @add_hinge(at)
@@ -241,62 +235,59 @@ fn Draft.check_hinge_is_clear(self, at: Ratio) {
   }
 }
 
-fn Draft.finish(self) -> Beam {
+fn Draft.finish(self) -> Description {
+  stiffnesses = @stiffness.zones(@length)
+  moduli = if @modulus.is_empty() { List<Zone>() } else { @modulus.zones(@length) }
   var supports = @supports
   supports.sort_with((a, b) => a.at.is_below(b.at))
-  stiffnesses = @stiffness.stretches(@length).map(part => {
-    stiffness = @stiffness.value_on(part) else complain(
-      "the beam needs a stiffness (EI) {from_to(part)}. If it's the same all along, 'stiffness 1' "
-        + "gives the right forces on rigid supports"
-    )
-
-    Zone { stretch: part, value: stiffness }
-  })
-
   hinges = ratio.sorted_distinct(@hinges)
-  Beam { length: @length, units: @units, stiffnesses, supports, hinges, loads: @loads }
+  Description {
+    beam: Beam { length: @length, units: @units, stiffnesses, supports, hinges, loads: @loads },
+    moduli,
+    questions: Questions { places: ratio.sorted_distinct(@asked), limit: @limit },
+  }
 }
 
-fn Draft.moduli(self) -> List<Zone> {
-  if @modulus.usual is none and @modulus.own.is_empty() { return [] }
-  @modulus.stretches(@length).map(part => {
-    size = @modulus.value_on(part)
-      else complain("the beam needs a modulus {from_to(part)}, since it has one elsewhere")
+// What's been given of a property: a value for the whole beam, for stretches of it, or both.
+type Profile { property: Property, usual: Ratio? = none, own: List<Zone> = [] }
 
-    Zone { stretch: part, value: size }
-  })
-}
-
-fn from_to(part: Stretch) -> Text {
-  "from {notation.exact(part.start)} to {notation.exact(part.end)}"
-}
-
-// A number that's given for the whole beam, for stretches that have their own, or both.
-type Profile { name: Text, usual: Ratio? = none, own: List<(Stretch, Ratio)> = [] }
+fn Profile.is_empty(self) -> Bool { @usual is none and @own.is_empty() }
 
 // A value with no stretch is for the whole beam.
 fn Profile.add(edit self, value: Ratio, part: Stretch?) {
   added = part else {
-    if @usual is not none { complain("the whole beam's {@name} is already given") }
+    if @usual is not none {
+      complain("the whole beam's {@property.name} is already given")
+    }
+
     @usual = value
     return
   }
 
-  if @own.any(((other, _)) => other.overlaps(added)) {
-    complain("part of this stretch already has a {@name} of its own")
+  if @own.any(other => other.stretch.overlaps(added)) {
+    complain("part of this stretch already has a {@property.name} of its own")
   }
 
-  @own.push((added, value))
+  @own.push(Zone { stretch: added, value })
 }
 
-// The whole beam, cut wherever a stretch with its own value starts or ends.
-fn Profile.stretches(self, length: Ratio) -> List<Stretch> {
+// The whole beam, cut wherever a stretch with its own value starts or ends. This complains of the
+// leftmost part that has no value.
+fn Profile.zones(self, length: Ratio) -> List<Zone> {
   var cuts: List<Ratio> = [ratio.zero(), length]
-  for (part, _) in @own { cuts.extend([part.start, part.end]) }
-  beam.stretches_between(cuts)
+  for zone in @own { cuts.extend([zone.stretch.start, zone.stretch.end]) }
+  beam.stretches_between(cuts).map(part => {
+    if @own.first_where(zone => zone.stretch == part) is some(own) { return own }
+    Zone { stretch: part, value: @usual else complain(missing(@property, part)) }
+  })
 }
 
-// The value on one of those stretches, or none if it wasn't given one.
-fn Profile.value_on(self, part: Stretch) -> Ratio? {
-  if @own.first_where(((each, _)) => each == part) is some((_, value)) { value } else { @usual }
+fn missing(property: Property, part: Stretch) -> Text {
+  from_to = "from {notation.exact(part.start)} to {notation.exact(part.end)}"
+  if property is :stiffness {
+    "the beam needs a stiffness (EI) {from_to}. If it's the same all along, 'stiffness 1' "
+      + "gives the right forces on rigid supports"
+  } else {
+    "the beam needs a modulus {from_to}, since it has one elsewhere"
+  }
 }
