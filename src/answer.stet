@@ -1,6 +1,6 @@
 // What solving a beam finds.
 import ./beam { Stretch }
-import ./peaks { Segment }
+import ./piecewise { Segment }
 import ./poly { Poly }
 import ./ratio { Ratio }
 

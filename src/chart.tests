@@ -1,6 +1,7 @@
 import ./beam { Stretch }
 import ./peak_model
-import ./peaks { Segment }
+import ./peaks
+import ./piecewise { Segment }
 import ./poly
 import ./ratio { fraction, whole }
 import ./reading { exact_number }

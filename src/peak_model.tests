@@ -2,7 +2,7 @@
 // to hundreds of bits, and uses none of the program's roots, ranges or comparisons.
 import big { Integer }
 import ./beam { Stretch }
-import ./peaks { Segment }
+import ./piecewise { Segment }
 import ./poly
 import ./ratio { Ratio }
 

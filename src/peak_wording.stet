@@ -1,7 +1,8 @@
 // Words the sizes and places of peaks, for the sections of a report that give them.
 import ./beam { Beam }
 import ./notation { exact }
-import ./peaks { Peak, Peaks, Place, Segment, Survey }
+import ./peaks { Peak, Peaks, Place, Survey }
+import ./piecewise { Segment }
 import ./surveys { Surveys }
 import ./turning
 import ./wording { unit }

@@ -1,24 +1,10 @@
 // Finds how high a piecewise curve goes, and every place where it gets there.
 import ./beam { Stretch }
 import ./bounds { Bounds }
+import ./piecewise { Segment }
 import ./poly { Poly }
 import ./ratio { Ratio }
 import ./real { Real }
-
-// One stretch of a curve. A curve is a list of these, from left to right with no gaps.
-pub data Segment { stretch: Stretch, formula: Poly }
-
-// A curve's value at one place, or its values just left and just right of a jump.
-pub type Value = single(Ratio) | jump(Ratio, Ratio)
-
-// x has to be on the curve. At either end of it, there's only the one side.
-pub fn value_at(curve: [Segment], x: Ratio) -> Value {
-  at = curve.partition_point(segment => segment.stretch.end.is_below(x))
-  left = curve[at].formula.at(x)
-  if x != curve[at].stretch.end or at + 1 == curve.size { return :single(left) }
-  right = curve[at + 1].formula.at(x)
-  if left == right { :single(left) } else { :jump(left, right) }
-}
 
 // A peak may be on just one side of a place where the curve jumps.
 pub type Place = at(Real) | just_left(Ratio) | just_right(Ratio) | along(Stretch)
@@ -54,7 +40,8 @@ pub fn Survey.part(self, stretch: Stretch) -> Survey {
   first = @curve.partition_point(segment => segment.stretch.start.is_below(stretch.start))
   end = @curve.partition_point(segment => segment.stretch.start.is_below(stretch.end))
   if end - first == @curve.size { return self }
-  smooth_ends = [stretch.start, stretch.end].filter(x => value_at(@curve, x) is :single(_))
+  smooth_ends =
+    [stretch.start, stretch.end].filter(x => piecewise.value_at(@curve, x) is :single(_))
   found = @candidates[first..end]
   Survey { curve: @curve[first..end], peaks: peaks_among(found, smooth_ends), candidates: found }
 }
@@ -78,22 +65,23 @@ fn candidates(segment: Segment) -> List<Candidate> {
   Stretch { start, end } = segment.stretch
   gradient = segment.formula.derivative()
   if gradient.is_zero() {
-    return [segment.candidate(:along(segment.stretch), :exact(start))]
+    return [Candidate(segment, :along(segment.stretch), :exact(start))]
   }
 
-  var found: List<Candidate> = [segment.candidate(:just_right(start), :exact(start))]
+  var found: List<Candidate> = [Candidate(segment, :just_right(start), :exact(start))]
   for x in real.roots(gradient, start, end) {
     if x is :exact(number) and not segment.stretch.has_inside(number) { continue }
-    found.push(segment.candidate(:at(x), x))
+    found.push(Candidate(segment, :at(x), x))
   }
 
-  found.push(segment.candidate(:just_left(end), :exact(end)))
+  found.push(Candidate(segment, :just_left(end), :exact(end)))
   found
 }
 
-fn Segment.candidate(self, place: Place, x: Real) -> Candidate {
-  near = x.bounds(@stretch.length().mul(ratio.fraction(1, 1 << 60)))
-  Candidate { place, x, near, formula: @formula, value: near.through(@formula) }
+fn Candidate.new(segment: Segment, place: Place, x: Real) -> Candidate {
+  Segment { stretch, formula } = segment
+  near = x.bounds(stretch.length().mul(ratio.fraction(1, 1 << 60)))
+  Candidate { place, x, near, formula, value: near.through(formula) }
 }
 
 fn Candidate.upside_down(self) -> Candidate {

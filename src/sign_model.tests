@@ -2,7 +2,7 @@
 // might, and tries some places between the cuts.
 import ./beam { Stretch }
 import ./peak_model { Number }
-import ./peaks { Segment }
+import ./piecewise { Segment }
 import ./ratio { Ratio, fraction }
 
 pub type Site = at(Number) | jump(Ratio) | along(Stretch)

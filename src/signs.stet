@@ -1,6 +1,6 @@
 // Finds every place where a piecewise curve changes sign.
 import ./beam { Stretch }
-import ./peaks { Segment }
+import ./piecewise { Segment }
 import ./poly { Poly }
 import ./ratio { Ratio }
 import ./real { Real }

@@ -1,6 +1,6 @@
 // The bending stress along a beam, which is the moment at each place over the modulus there.
 import ./beam { Stretch, Zone }
-import ./peaks { Segment }
+import ./piecewise { Segment }
 import ./poly { Poly }
 import ./ratio { Ratio, in_order }
 

@@ -3,7 +3,7 @@
 import ./beam { Stretch }
 import ./crossing { Crossing }
 import ./decimal_range { holds_range, holds_sizes }
-import ./peaks { Segment }
+import ./piecewise { Segment }
 import ./ratio { in_order }
 
 // Whether the range is on the segment's stretch, and the segment's own gradient changes sign across

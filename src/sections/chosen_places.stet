@@ -1,7 +1,7 @@
 // Writes out the shear, moment, slope and sag at each place that was asked for.
 import ../notation { exact }
 import ../page { Page }
-import ../peaks { Value }
+import ../piecewise { Value }
 import ../ratio { Ratio }
 import ../solution { Solution }
 import ../wording { unit, worked }
@@ -20,7 +20,9 @@ pub fn write(edit out: Page, solved: Solution, places: [Ratio]) {
   for x in places {
     out.paragraph("At x = {exact(x)}:")
     out.table(
-      curves.flat_map(((name, curve, unit_text)) => rows(name, peaks.value_at(curve, x), unit_text))
+      curves.flat_map(
+        ((name, curve, unit_text)) => rows(name, piecewise.value_at(curve, x), unit_text)
+      )
     )
   }
 }

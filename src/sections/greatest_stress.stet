@@ -2,7 +2,8 @@
 import ../beam { Beam, Zone }
 import ../page { Page }
 import ../peak_wording
-import ../peaks { Segment }
+import ../peaks
+import ../piecewise { Segment }
 import ../stress
 import ../wording { unit }
 

@@ -1,5 +1,5 @@
 import ../peak_model { Number }
-import ../peaks
+import ../piecewise { Segment }
 import ../ratio { Ratio, fraction, whole }
 import ../reading { Reader, section, ten_to }
 import ../samples { Exponent, Plan, answers_to, beam_of, named_spans }
@@ -41,7 +41,7 @@ test "one span that fails is enough, wherever it is" {
 }
 
 // The greater of the sag and the lift, by the model.
-fn movement(curve: [peaks.Segment], stretch: beam.Stretch) -> Number {
+fn movement(curve: [Segment], stretch: beam.Stretch) -> Number {
   var most = Number.exactly(whole(0))
   for found in [peak_model.top_within(curve, stretch), peak_model.bottom_within(curve, stretch)] {
     if found is some(top) and most.value().is_below(top.size.value()) { most = top.size }
