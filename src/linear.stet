@@ -14,7 +14,7 @@ pub type Sum {
 // to say that `unknown` is `formula`.
 pub data Step { equation: Size, reduced: Sum, unknown: Unknown, formula: Sum }
 
-pub data Solved { steps: List<Step>, values: List<Ratio> }
+pub data Substitution { steps: List<Step>, values: List<Ratio> }
 
 pub fn Sum.new() -> Sum { Sum {} }
 
@@ -60,7 +60,7 @@ fn Sum.easiest_unknown(self) -> Unknown? {
 }
 
 // There are as many unknowns as equations. Returns none unless there's exactly one solution.
-pub fn solve(equations: [Sum]) -> Solved? {
+pub fn solve(equations: [Sum]) -> Substitution? {
   var waiting = List.filled_by(equations.size, i => (i, equations[i])), steps = List<Step>()
   while waiting.find_min_by(((_, sum)) => sum.multiples.size) is some(shortest) {
     (equation, reduced) = waiting.remove(shortest)
@@ -73,5 +73,5 @@ pub fn solve(equations: [Sum]) -> Solved? {
   // A formula only has unknowns of later steps, so none of these zeros is ever read.
   var values = List.filled(equations.size, ratio.zero())
   for step in reverse steps { values[step.unknown] = step.formula.value(values) }
-  Solved { steps, values }
+  Substitution { steps, values }
 }

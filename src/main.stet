@@ -61,7 +61,7 @@ fn explain_mistake(mistake: Mistake) -> Text {
 }
 
 fn explain_swing(swing: CouldSwing) -> Text {
-  parts = swing.parts.map(part => wording.span(part)).join(" and ")
+  parts = swing.parts.map(part => wording.stretch(part)).join(" and ")
   "the beam could swing freely {parts}. It needs another support there, or one that's fixed"
 }
 

@@ -64,6 +64,6 @@ pub fn place_text(curve: [Segment], place: Place) -> Text {
     :at(:irrational(x)) => "at x {turning.place(curve, x)}"
     :just_left(x) => "just left of x = {exact(x)}"
     :just_right(x) => "just right of x = {exact(x)}"
-    :along(stretch) => "all the way {wording.span(stretch)}"
+    :along(stretch) => "all the way {wording.stretch(stretch)}"
   }
 }

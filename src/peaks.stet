@@ -100,7 +100,7 @@ fn highest(found: [Candidate], smooth_ends: [Ratio]) -> Peak? {
   var size = Real.exact(ratio.zero()), places = List<Place>()
   for candidate in found {
     if candidate.value.high.is_below(reached) { continue }
-    value = real.value_at(candidate.formula, candidate.x)
+    value = candidate.x.through(candidate.formula)
     order = value.compare(size)
     if order > 0 {
       size = value

@@ -77,7 +77,7 @@ pub fn roots(curve: Poly, low: Ratio, high: Ratio) -> List<Real> {
   var waiting: List<Bounds> = [Bounds { low, high }]
   while waiting.pop() is some(next) {
     // By Sturm's theorem, this counts the roots above `next.low`, up to and including `next.high`.
-    count = sign_changes(chain, next.low) - sign_changes(chain, next.high)
+    count = variations(chain, next.low) - variations(chain, next.high)
     if count == 0 { continue }
     if count == 1 and not curve.at(next.low).is_zero() {
       found.push(root_in(Crossing(chain[0], next.low, next.high)))
@@ -108,25 +108,26 @@ fn sturm_chain(curve: Poly) -> List<Poly> {
   chain
 }
 
-fn sign_changes(chain: [Poly], x: Ratio) -> Int {
+// How often the sign flips from one polynomial of the chain to the next, at x.
+fn variations(chain: [Poly], x: Ratio) -> Int {
   signs = chain.map(each => each.at(x).sign()).filter(sign => sign != 0)
-  var changes = 0
+  var flips = 0
   for i in 1..signs.size {
-    if signs[i] != signs[i - 1] { changes += 1 }
+    if signs[i] != signs[i - 1] { flips += 1 }
   }
 
-  changes
+  flips
 }
 
-// The curve's value at x, which may be a fraction even if x isn't.
-pub fn value_at(curve: Poly, x: Real) -> Real {
-  match x {
+// The polynomial's value at this number, which may be a fraction even if the number isn't.
+pub fn Real.through(self, curve: Poly) -> Real {
+  match self {
     :exact(number) => :exact(curve.at(number))
     :irrational(range) => {
       possible = values_at_roots(curve, range.curve).without_repeats()
       var width = first_width()
       loop {
-        near = x.bounds(width).through(curve)
+        near = @bounds(width).through(curve)
         if near.low == near.high { return :exact(near.low) }
 
         // If the gradient keeps one sign within these bounds, the value is the only root there.

@@ -33,16 +33,16 @@ test "a value at an irrational place agrees with floats" (curve: [Small; 6], whi
   x = roots(of_ints([1, 1, -5, 0, 1]), whole(-9), whole(9))[which % 4]
   var expected = 0.0
   for coefficient in reverse curve { expected = expected * float_of(x) + F64(coefficient) }
-  expect (float_of(value_at(of_ints(curve.map(n => Int(n))), x)) - expected).abs() < 1e-6
+  expect (float_of(x.through(of_ints(curve.map(n => Int(n))))) - expected).abs() < 1e-6
 }
 
 test "a value at an irrational place can be exact" {
-  expect value_at(of_ints([1, 0, 3]), square_root(whole(2))) == :exact(whole(7))
-  expect value_at(of_ints([5]), square_root(whole(2))) == :exact(whole(5))
+  expect square_root(whole(2)).through(of_ints([1, 0, 3])) == :exact(whole(7))
+  expect square_root(whole(2)).through(of_ints([5])) == :exact(whole(5))
 }
 
 test "equal numbers from different curves tie, and a hair's difference doesn't" {
-  doubled = value_at(of_ints([0, 2]), square_root(whole(2)))
+  doubled = square_root(whole(2)).through(of_ints([0, 2]))
   from_cubic = roots(of_ints([-8, 0, 1]).mul(of_ints([7, 1])), whole(1), whole(3))[0]
   hair = notation.power_of_ten(-80)
   expect doubled.compare(from_cubic) == 0
@@ -55,7 +55,7 @@ test "a value isn't mistaken for the one at another root, however close they are
   side = each(1, -1)
   hair = notation.power_of_ten(-30).mul(whole(side))
   curve = poly.of([whole(0), hair, whole(1)])
-  expect value_at(curve, square_root(whole(2))).compare(:exact(whole(2))) == side
+  expect square_root(whole(2)).through(curve).compare(:exact(whole(2))) == side
 }
 
 test "two roots of one curve differ, however close they are" {

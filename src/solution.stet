@@ -2,7 +2,7 @@
 import ./answer { Answer, Piece, Reaction }
 import ./audit
 import ./beam { Beam, Stretch }
-import ./linear { Solved }
+import ./linear { Substitution }
 import ./macaulay { Working }
 import ./ratio { Ratio }
 import ./stability
@@ -10,7 +10,7 @@ import ./stability
 pub type Solution {
   pub readonly beam: Beam,
   pub readonly working: Working,
-  pub readonly solved: Solved,
+  pub readonly substitution: Substitution,
   pub readonly answer: Answer,
 }
   // These hold because `solve` checks them on every call.
@@ -46,16 +46,16 @@ pub fn solve(subject: Beam) -> Solution {
   if not parts.is_empty() { fail CouldSwing { parts } }
   working = macaulay.work_out(subject)
   equations = working.conditions.map(condition => condition.equation)
-  solved = linear.solve(equations) else panic("a stable beam has exactly one solution")
+  substitution = linear.solve(equations) else panic("a stable beam has exactly one solution")
   found = Answer {
-    reactions: reactions(subject, working, solved.values),
-    pieces: pieces(subject, working, solved.values),
+    reactions: reactions(subject, working, substitution.values),
+    pieces: pieces(subject, working, substitution.values),
   }
 
   if not audit.is_balanced(subject, found) { panic("the support forces don't balance the loads") }
   if not audit.obeys_supports(subject, found) { panic("the answer doesn't obey the supports") }
   if not audit.curves_follow(subject, found) { panic("the curves don't follow from the loads") }
-  Solution { beam: subject, working, solved, answer: found }
+  Solution { beam: subject, working, substitution, answer: found }
 }
 
 fn reactions(subject: Beam, working: Working, values: [Ratio]) -> List<Reaction> {

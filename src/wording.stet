@@ -3,7 +3,7 @@ import ./beam { Beam, SpanKind, Stretch }
 import ./notation
 import ./ratio { Ratio }
 
-pub type Quantity = length | force | moment | spread | stiffness | modulus | stress
+pub type Quantity = length | force | moment | spread | spring_rate | stiffness | modulus | stress
 
 // Supports are lettered from the left: A to Z, and then AA, AB and so on.
 pub fn letter(index: Size) -> Text {
@@ -24,7 +24,7 @@ pub fn unit(subject: Beam, quantity: Quantity) -> Text {
     :length => " {length}"
     :force => " {force}"
     :moment => " {force} {length}"
-    :spread => " {force}/{length}"
+    :spread | :spring_rate => " {force}/{length}"
     :stiffness => " {force} {length}^2"
     :modulus => " {length}^3"
     :stress => " {force}/{length}^2"
@@ -42,8 +42,8 @@ pub fn worked(number: Ratio, unit_text: Str) -> Text {
   if notation.about(number) is some(rounded) { "{text} (about {rounded})" } else { text }
 }
 
-pub fn span(stretch: Stretch) -> Text {
-  "from x = {notation.exact(stretch.start)} to {notation.exact(stretch.end)}"
+pub fn stretch(part: Stretch) -> Text {
+  "from x = {notation.exact(part.start)} to {notation.exact(part.end)}"
 }
 
 // The word for a force's direction, with the space before it. Zero has none.

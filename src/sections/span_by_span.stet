@@ -10,7 +10,7 @@ pub fn write(edit out: Page, subject: Beam, spans: [SpanSurveys]) {
   out.heading("Span by span")
   for each in spans {
     name = wording.span_name(each.span.kind)
-    out.paragraph("{name[..1].upper_ascii()}{name[1..]}, {wording.span(each.span.stretch)}:")
+    out.paragraph("{name[..1].upper_ascii()}{name[1..]}, {wording.stretch(each.span.stretch)}:")
     out.table(peak_wording.six_peaks(subject, each.surveys))
   }
 }

@@ -55,7 +55,7 @@ fn write_integrals(edit out: Page, solved: Solution) {
         + "changes, add the change times the moment, rewritten in brackets that start there."
     )
     out.table(solved.beam.stiffnesses.map(zone => {
-      [wording.span(zone.stretch), "scale {exact(working.stiffness.div(zone.value))}"]
+      [wording.stretch(zone.stretch), "scale {exact(working.stiffness.div(zone.value))}"]
     }))
 
     out.gap()
@@ -103,7 +103,7 @@ fn write_substitutions(edit out: Page, solved: Solution) {
     "Take the condition with the fewest unknowns left. Rearrange it for one of them, put that "
       + "into the other conditions, and repeat."
   )
-  steps = solved.solved.steps
+  steps = solved.substitution.steps
   for step in steps {
     is_unchanged = step.reduced == solved.working.conditions[step.equation].equation
     lead = "({step.equation + 1}) {if is_unchanged { "says" } else { "becomes" }}"
@@ -121,7 +121,7 @@ fn write_substitutions(edit out: Page, solved: Solution) {
   }
 
   for step in reverse pending {
-    value = exact(solved.solved.values[step.unknown])
+    value = exact(solved.substitution.values[step.unknown])
     out.formula("{name(solved, step.unknown)} =", sum_parts(solved, step.formula) + ["= {value}"])
   }
 }

@@ -105,7 +105,7 @@ fn integral(text: Str, label: Str) -> Text {
 
 fn unknowns_of(solved: Solution) -> Map<Text, Algebra> {
   var known = Map<Text, Algebra>()
-  for unknown, value in solved.solved.values {
+  for unknown, value in solved.substitution.values {
     known[name(solved, unknown)] = plain(poly.constant(value))
   }
 

@@ -14,7 +14,7 @@ pub fn write(edit out: Page, subject: Beam, moduli: [Zone]) {
       :pin => "pin"
       :roller => "roller"
       :fixed => "fixed"
-      :spring(rate) => "spring of {given(subject, rate, :spread)}"
+      :spring(rate) => "spring of {given(subject, rate, :spring_rate)}"
     }
 
     rows.push(["support {wording.letter(i)}", "{kind} at x = {exact(support.at)}"])
@@ -31,7 +31,7 @@ pub fn write(edit out: Page, subject: Beam, moduli: [Zone]) {
 }
 
 fn zone_row(subject: Beam, zone: Zone, quantity: Quantity) -> List<Text> {
-  [Text(quantity.name), "{given(subject, zone.value, quantity)} {wording.span(zone.stretch)}"]
+  [Text(quantity.name), "{given(subject, zone.value, quantity)} {wording.stretch(zone.stretch)}"]
 }
 
 fn load_row(subject: Beam, load: Load) -> List<Text> {
@@ -48,7 +48,7 @@ fn load_row(subject: Beam, load: Load) -> List<Text> {
       first = if spread.first == spread.last { "" } else { "{exact(spread.first)} to " }
       [
         "spread load",
-        "{first}{given(subject, spread.last, :spread)} {wording.span(spread.stretch)}",
+        "{first}{given(subject, spread.last, :spread)} {wording.stretch(spread.stretch)}",
       ]
     }
   }
