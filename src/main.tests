@@ -124,12 +124,13 @@ test "a damaged description neither crashes nor hangs" (position: u16, new_byte:
   })
 }
 
-type Limit = Int where 2 <= it <= 1000
+// The number on a limit line.
+type OneIn = Int where 2 <= it <= 1000
 
 test "ask and limit lines add their own sections, and change nothing else" (
   plan: Plan,
   sixths: [u8; 2],
-  limit: Limit,
+  limit: OneIn,
 ) with scenarios {
   with_tool(() => {
     places = sixths.map(each => Int(each) % (2 * plan.thirds_at(plan.last) + 1))

@@ -1,31 +1,19 @@
 import ./beam { Beam }
-import ./page { Page }
 import ./peak_model { Number, Spot, Top, is_close }
 import ./ratio { Ratio }
 import ./reading { Reader, section, ten_to }
 import ./report
 import ./samples {
-  Exponent, Moduli, Pairing, Plan, answers_to, beam_of, description_of, named_spans,
+  Exponent, Moduli, Pairing, Plan, answers_to, beam_of, description_of, named_spans, section_of,
+  words_of,
 }
-import ./sections/beam_peaks
-import ./sections/greatest_bending
 import ./solution { Solution }
-
-fn written(lines: Str) -> Text {
-  solved = solution.solve(beam_of(lines))
-  found = Surveys.of(solved.answer)
-  var out = Page()
-  beam_peaks.write(edit out, solved.beam, found)
-  greatest_bending.write(edit out, solved.beam, found.moment)
-  out.text
-}
 
 // The moment peaks at L/sqrt(3) with wL^2/(9 sqrt(3)), and the sag at 0.519330 L with 0.006522
 // wL^4/EI.
 test "a triangle of load peaks at irrational places" {
-  expect written("units N m; length 1; pin at 0; roller at 1; spread 0 to 1 from 0 to 1") == """
-    Peaks
-    =====
+  lines = "units N m; length 1; pin at 0; roller at 1; spread 0 to 1 from 0 to 1"
+  expect section_of(lines, "Peaks").join("\n") == """
       positive shear  1/6 N (about 0.166667)
                         at x = 0
       negative shear  1/3 N (about 0.333333)
@@ -39,18 +27,15 @@ test "a triangle of load peaks at irrational places" {
 
     A number that's given as a range is irrational, and is sure to lie within it.
 
-    Where bending is greatest
-    =========================
+    """
+  expect section_of(lines, "Where bending is greatest").join("\n") == """
       sagging  between 0.0641500 and 0.0641501 N m
                  at x between 0.577350 and 0.577351
 
     """
 }
 
-fn greatest(lines: Str) -> Text {
-  section = written(lines).cut_text("greatest\n").1 else panic("it's always there")
-  section.words().list()[1..].join(" ")
-}
+fn greatest(lines: Str) -> Text { words_of(lines, "Where bending is greatest") }
 
 expect greatest("length 4; fixed at 0") == "The beam doesn't bend."
 expect greatest("length 4; fixed at 0; couple 3 at 2") == "hogging 3 all the way from x = 0 to 2"
@@ -174,7 +159,7 @@ test "sagging and hogging can tie at irrational places" {
 
 test "a span has its own side of a jump at a support, and a hinge doesn't divide it" {
   lines = "length 5; fixed at 1; hinge at 3; spring 1 at 5; point 1 at 0; point 2 at 3"
-  expect section(answers_to(lines) else "", "Span by span").join("\n") == """
+  expect section_of(lines, "Span by span").join("\n") == """
     Overhang left of A, from x = 0 to 1:
       positive shear  none
       negative shear  1
@@ -206,10 +191,7 @@ test "there's no section for a span or overhang that's the whole beam" {
   expect answers_to("length 4; point 1 at 1; {held}") is some(text) and not text.contains("Span")
 }
 
-fn stress_on(lines: Str) -> Text {
-  printed = answers_to(lines) else panic("it's stable")
-  section(printed, "Greatest bending stress").join(" ").words().list().join(" ")
-}
+fn stress_on(lines: Str) -> Text { words_of(lines, "Greatest bending stress") }
 
 expect stress_on("length 4; fixed at 0; point 1 at 4") == ""
 expect stress_on("length 4; fixed at 0; modulus 2") == "The beam doesn't bend."

@@ -2,6 +2,7 @@
 import ./beam { Beam, Lump, Spread, Stretch, Support, Zone }
 import ./beam_file { Description }
 import ./ratio { Ratio }
+import ./reading
 import ./report
 import ./solution
 
@@ -19,6 +20,16 @@ pub fn answers_to(lines: Str) -> Text? {
   description = description_of(lines)
   solved = solution.solve(description.beam) catch _ { return none }
   report.write(solved, description.moduli, description.questions, shows_working: false)
+}
+
+// One section of those answers, which has no lines if it's left out.
+pub fn section_of(lines: Str, title: Str) -> List<Text> {
+  reading.section(answers_to(lines) else panic("it's stable"), title)
+}
+
+// The same on one line, with one space between its words.
+pub fn words_of(lines: Str, title: Str) -> Text {
+  section_of(lines, title).join(" ").words().list().join(" ")
 }
 
 pub type Small = Int where -4 <= it <= 4

@@ -1,11 +1,9 @@
 import ../ratio { fraction }
 import ../reading { Reader, section }
-import ../samples { Exponent, Plan, answers_to, beam_of }
+import ../samples { Exponent, Plan, answers_to, beam_of, section_of }
 import ../solution
 
-fn chosen(lines: Str) -> Text {
-  section(answers_to(lines) else panic("it's stable"), "At chosen places").join("\n")
-}
+fn chosen(lines: Str) -> Text { section_of(lines, "At chosen places").join("\n") }
 
 test "shear jumps at a point load, moment at a couple and slope at a hinge" {
   beam = "units N m; length 4; fixed at 0; hinge at 2; pin at 4; point 3 at 2; couple 2 at 1"

@@ -2,13 +2,10 @@ import ../peak_model { Number }
 import ../piecewise { Segment }
 import ../ratio { Ratio, fraction, whole }
 import ../reading { Reader, section, ten_to }
-import ../samples { Exponent, Plan, answers_to, beam_of, named_spans }
+import ../samples { Exponent, Plan, answers_to, beam_of, named_spans, words_of }
 import ../solution
 
-fn judged(lines: Str) -> Text {
-  printed = answers_to(lines) else panic("it's stable")
-  section(printed, "Sag limit").join(" ").words().list().join(" ")
-}
+fn judged(lines: Str) -> Text { words_of(lines, "Sag limit") }
 
 expect judged("length 4; fixed at 0") == ""
 

@@ -1,17 +1,13 @@
 import ../beam { Beam }
 import ../reading { Reader, section }
-import ../samples { Exponent, Pairing, Plan, beam_of }
+import ../samples { Exponent, Pairing, Plan, beam_of, section_of }
 import ../sign_model
 import ../solution
 
-fn written(found: Answer) -> List<Text> {
-  var out = Page()
-  write(edit out, found)
-  section(out.text, "Where bending changes sign")
-}
+const title = "Where bending changes sign"
 
 fn listed(lines: Str) -> Text {
-  written(solution.solve(beam_of(lines)).answer).map(line => Text(line.trim())).join("; ")
+  section_of(lines, title).map(line => Text(line.trim())).join("; ")
 }
 
 expect listed("length 4; fixed at 0") == "Nowhere."
@@ -51,7 +47,9 @@ test "a dip that's a hair below 0 changes sign twice, and one that only touches 
 
 fn check_with_model(subject: Beam) {
   solved = solution.solve(subject) catch _ { return }
-  var text = Reader(written(solved.answer))
+  var out = Page()
+  write(edit out, solved.answer)
+  var text = Reader(section(out.text, title))
   flips = sign_model.flips(solved.answer.curve(piece => piece.moment))
   if flips.is_empty() { text.says("Nowhere.") }
   for flip in flips {
