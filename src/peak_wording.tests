@@ -1,6 +1,7 @@
 import ./beam { Beam }
-import ./peak_model { Number, Spot, Top, is_close }
-import ./ratio { Ratio }
+import ./peak_model
+import ./ratio
+import ./read_back { check_greatest, check_peak }
 import ./reading { Reader, section, ten_to }
 import ./report
 import ./samples {
@@ -44,61 +45,6 @@ expect greatest("length 4; pin at 0; pin at 4; couple 8 at 3") == "hogging 6 jus
 
 expect greatest("length 4; fixed at 0; fixed at 4; point 2 at 2")
   == "sagging 1 at x = 2 hogging 1 at x = 0 and at x = 4"
-
-// A fraction has to be printed exactly, and an irrational number as a range that holds it.
-fn check_size(edit text: Reader, expected: Number, unit_text: Str) {
-  match expected {
-    :exactly(value) => expect text.size(unit_text) == value
-    :near(value) => {
-      text.range_around(value)
-      text.says(unit_text)
-    }
-  }
-}
-
-fn check_spot(edit text: Reader, expected: Spot) {
-  match expected {
-    :at(x) => {
-      text.says(if x is :exactly(_) { "at x =" } else { "at x" })
-      check_size(edit text, x, "")
-    }
-    :just_left(x) | :just_right(x) => {
-      text.says(if expected is :just_left(_) { "just left of x =" } else { "just right of x =" })
-      expect text.number() == x
-    }
-    :along(stretch) => {
-      text.says("all the way")
-      expect text.stretch() == stretch
-    }
-  }
-}
-
-fn check_peak(edit text: Reader, name: Str, expected: Top?, unit_text: Str) {
-  text.says(name)
-  top = expected else return text.says("none")
-  check_size(edit text, top.size, unit_text)
-  for i, spot in top.spots {
-    if i > 0 { text.says("and") }
-    check_spot(edit text, spot)
-  }
-}
-
-fn height(top: Top?) -> Ratio {
-  if top is some(found) { found.size.value() } else { ratio.zero() }
-}
-
-fn check_greatest(lines: [Text], sagging: Top?, hogging: Top?, unit_text: Str) {
-  var text = Reader(lines)
-  most = ratio.higher(height(sagging), height(hogging))
-  if most.is_zero() { text.says("The beam doesn't bend.") }
-  for (name, top) in [("sagging", sagging), ("hogging", hogging)] {
-    if top is not none and is_close(height(top), most) {
-      check_peak(edit text, name, top, unit_text)
-    }
-  }
-
-  expect text.is_done()
-}
 
 // Reads the sections on peaks from the whole report, and compares every word with the model.
 fn check_report(subject: Beam) {

@@ -1,6 +1,7 @@
 import ../peak_model { Number }
 import ../piecewise { Segment }
 import ../ratio { Ratio, fraction, whole }
+import ../read_back { check_size }
 import ../reading { Reader, section, ten_to }
 import ../samples { Exponent, Plan, answers_to, beam_of, named_spans, words_of }
 import ../solution
@@ -93,14 +94,7 @@ fn check_verdicts(plan: Plan, exponent: Exponent, which: u8, hair: Hair) {
     passes = moves[i].value().is_at_most(allowed)
     has_failed = has_failed or not passes
     text.says("{name} {if passes { "passes" } else { "fails" }} moves")
-    match moves[i] {
-      :exactly(size) => expect text.size("m") == size
-      :near(size) => {
-        text.range_around(size)
-        text.says("m")
-      }
-    }
-
+    check_size(edit text, moves[i], "m")
     text.says("may move")
     expect text.size("m") == allowed
 

@@ -1,4 +1,5 @@
 import ../beam { Beam }
+import ../read_back { check_spot }
 import ../reading { Reader, section }
 import ../samples { Exponent, Pairing, Plan, beam_of, section_of }
 import ../sign_model
@@ -55,21 +56,11 @@ fn check_with_model(subject: Beam) {
   for flip in flips {
     text.says(if flip.to_positive { "hogging to sagging" } else { "sagging to hogging" })
     match flip.site {
-      :at(:exactly(x)) => {
-        text.says("at x =")
-        expect text.size("") == x
-      }
-      :at(:near(x)) => {
-        text.says("at x")
-        text.range_around(x)
-      }
+      :at(x) => check_spot(edit text, :at(x))
+      :along(stretch) => check_spot(edit text, :along(stretch))
       :jump(x) => {
         text.says("in a jump at x =")
         expect text.number() == x
-      }
-      :along(stretch) => {
-        text.says("all the way")
-        expect text.stretch() == stretch
       }
     }
   }
