@@ -5,6 +5,7 @@ import ./piecewise { Segment }
 import ./poly
 import ./ratio { fraction, whole }
 import ./reading { exact_number }
+import ./sample_curves { upside_down }
 import ./samples { Plan, Positive, Small, beam_of }
 import ./solution
 
@@ -162,11 +163,7 @@ fn check_shading(curve: [Segment]) {
   }
 
   check_side(curve, rows[..axis].reversed(), step)
-  check_side(
-    curve.map(each => Segment { ..each, formula: each.formula.neg() }),
-    rows[axis + 1..],
-    step,
-  )
+  check_side(upside_down(curve), rows[axis + 1..], step)
 }
 
 test "a beam's shear and moment are shaded to each column's own place, or a hump beside it" (

@@ -5,6 +5,7 @@ import ./beam { Stretch }
 import ./piecewise { Segment }
 import ./poly
 import ./ratio { Ratio }
+import ./sample_curves { upside_down }
 
 // Values tie if they agree to this many bits, and each is worked out to many more.
 const tie_bits = 300
@@ -170,9 +171,7 @@ fn touch(segment: Segment, x: Ratio, size: Number) -> Touch {
 }
 
 // The same for how far it goes below 0.
-pub fn bottom(curve: [Segment]) -> Top? {
-  top(curve.map(each => Segment { ..each, formula: each.formula.neg() }))
-}
+pub fn bottom(curve: [Segment]) -> Top? { top(upside_down(curve)) }
 
 // The same for a stretch of the curve. At an end where the curve jumps, the top is to one side.
 pub fn top_within(curve: [Segment], stretch: Stretch) -> Top? {
@@ -188,7 +187,7 @@ pub fn top_within(curve: [Segment], stretch: Stretch) -> Top? {
 }
 
 pub fn bottom_within(curve: [Segment], stretch: Stretch) -> Top? {
-  top_within(curve.map(each => Segment { ..each, formula: each.formula.neg() }), stretch)
+  top_within(upside_down(curve), stretch)
 }
 
 pub fn jumps(curve: [Segment], x: Ratio) -> Bool {

@@ -2,6 +2,7 @@ import ./beam { Beam }
 import ./peak_model { Number, Spot, is_close }
 import ./ratio { fraction, whole }
 import ./reading { ten_to }
+import ./sample_curves { end_to_end, upside_down }
 import ./samples { Pairing, Plan, beam_of }
 import ./solution
 
@@ -97,7 +98,7 @@ test "a peak is reached where it's said to be, and nowhere else ties or beats it
   curve = solved.answer.curve(piece => [piece.shear, piece.moment, piece.sag][which % 3])
   found = find(curve)
   check_peak(curve, found.positive)
-  check_peak(curve.map(each => Segment { ..each, formula: each.formula.neg() }), found.negative)
+  check_peak(upside_down(curve), found.negative)
 }
 
 fn is_same_number(found: Real, expected: Number) -> Bool {
@@ -169,17 +170,7 @@ const shapes: List<List<Int>> = [
 
 type Shape = Int where 0 <= it <= 9
 
-fn curve_of(chosen: [Shape]) -> List<Segment> {
-  List.filled_by(chosen.size, i => {
-    start = whole(2 * i)
-    var formula = poly.zero()
-    for power, coefficient in shapes[chosen[i]] {
-      formula = formula.add(poly.shifted_power(start, power).scaled(whole(coefficient)))
-    }
-
-    Segment { stretch: Stretch { start, end: whole(2 * i + 2) }, formula }
-  })
-}
+fn curve_of(chosen: [Shape]) -> List<Segment> { end_to_end(chosen.map(i => shapes[i])) }
 
 test "each kind of tie is named beside each other kind" {
   check_with_model(curve_of([each(0..10), each(0..10)]))

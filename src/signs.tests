@@ -1,5 +1,4 @@
-import ./poly
-import ./ratio { whole }
+import ./sample_curves { end_to_end }
 import ./sign_model
 
 // Shapes for t from 0 to 2, with the constant first.
@@ -22,17 +21,7 @@ const shapes: List<List<Int>> = [
 type Shape = Int where 0 <= it <= 23
 
 fn check_with_model(chosen: [Shape]) {
-  curve = List.filled_by(chosen.size, i => {
-    start = whole(2 * i)
-    var formula = poly.zero()
-    for power, coefficient in shapes[chosen[i] % 12] {
-      formula = formula.add(poly.shifted_power(start, power).scaled(whole(coefficient)))
-    }
-
-    stretch = Stretch { start, end: whole(2 * i + 2) }
-    Segment { stretch, formula: if chosen[i] < 12 { formula } else { formula.neg() } }
-  })
-
+  curve = end_to_end(chosen.map(i => shapes[i % 12].map(term => if i < 12 { term } else { -term })))
   (found, expected) = (changes(curve), sign_model.flips(curve))
   expect found.size == expected.size
   for i, change in found {
