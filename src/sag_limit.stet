@@ -1,5 +1,6 @@
 // Judges whether a span or overhang moves more than a limit such as 1 in 360 allows.
 import ./beam { Span, Stretch }
+import ./fractions { Fraction }
 import ./peaks { Peak, Peaks }
 import ./ratio { Ratio }
 
@@ -20,7 +21,7 @@ pub fn Limit.of(one_in: Ratio) -> Limit? {
 pub data Verdict { furthest: Peak?, allowed: Ratio, passes: Bool }
 
 pub fn judge(span: Span, sag: Peaks, limit: Limit) -> Verdict {
-  claim is_allowance(result.allowed, span, limit.one_in)
+  claim is_allowance(result.allowed, span, limit)
 
   // Whatever the limit, a span may never move its whole length, or an overhang twice its own.
   claim if span.stretch.start.is_below(span.stretch.end) { is_within_reach(result.allowed, span) }
@@ -35,26 +36,29 @@ pub fn judge(span: Span, sag: Peaks, limit: Limit) -> Verdict {
     or goes_past(sag.positive, result.allowed)
     or goes_past(sag.negative, result.allowed)
 
-  allowed = may_move(span, limit.one_in)
+  allowed = may_move(span, limit)
   proof dividing_shrinks(allowed, span, limit)
   passes = is_allowed(sag.positive, allowed) and is_allowed(sag.negative, allowed)
   Verdict { furthest: greater(sag), allowed, passes }
 }
 
-// Whether `allowed` times the limit is a span's length, or twice an overhang's.
-spec fn is_allowance(allowed: Ratio, span: Span, limit: Ratio) -> Bool {
+// What the limit divides: a span's length, or twice an overhang's. `may_move` works this out for
+// itself, so that one slip can't be in both.
+spec fn reach_of(span: Span) -> Fraction {
   Stretch { start, end } = span.stretch
   lengths = if span.kind is :between(_) { 1 } else { 2 }
-  allowed.is_fraction(
-    lengths * ratio.gap(start, end) * limit.bottom(),
-    start.bottom() * end.bottom() * limit.top(),
-  )
+  Fraction { top: lengths * ratio.gap(start, end), bottom: start.bottom() * end.bottom() }
+}
+
+// Whether `allowed` times the limit is that reach.
+spec fn is_allowance(allowed: Ratio, span: Span, limit: Limit) -> Bool {
+  reach = reach_of(span)
+  allowed.is_fraction(reach.top * limit.one_in.bottom(), reach.bottom * limit.one_in.top())
 }
 
 spec fn is_within_reach(allowed: Ratio, span: Span) -> Bool {
-  Stretch { start, end } = span.stretch
-  lengths = if span.kind is :between(_) { 1 } else { 2 }
-  allowed.top() * start.bottom() * end.bottom() < lengths * ratio.gap(start, end) * allowed.bottom()
+  reach = reach_of(span)
+  allowed.top() * reach.bottom < reach.top * allowed.bottom()
 }
 
 spec fn stays_within(found: Peak?, allowed: Ratio) -> Bool {
@@ -70,8 +74,7 @@ fn is_allowed(found: Peak?, allowed: Ratio) -> Bool {
   peak.size.compare(:exact(allowed)) <= 0
 }
 
-fn may_move(span: Span, limit: Ratio) -> Ratio {
-  require limit.sign() > 0
+fn may_move(span: Span, limit: Limit) -> Ratio {
   claim is_allowance(result, span, limit)
 
   lengths = ratio.whole(match span.kind {
@@ -84,8 +87,8 @@ fn may_move(span: Span, limit: Ratio) -> Ratio {
   length = span.stretch.length()
   reach = length.mul(lengths)
   proof ratio.product_of_fraction(reach, length, top, bottom, lengths)
-  allowed = reach.div(limit)
-  proof ratio.quotient_of_fraction(allowed, reach, top * lengths.top(), bottom, limit)
+  allowed = reach.div(limit.one_in)
+  proof ratio.quotient_of_fraction(allowed, reach, top * lengths.top(), bottom, limit.one_in)
   allowed
 }
 
@@ -95,12 +98,11 @@ fn greater(sag: Peaks) -> Peak? {
 }
 
 proof fn dividing_shrinks(allowed: Ratio, span: Span, limit: Limit) {
-  require is_allowance(allowed, span, limit.one_in)
+  require is_allowance(allowed, span, limit)
   claim if ratio.gap(span.stretch.start, span.stretch.end) > 0 { is_within_reach(allowed, span) }
 
-  Stretch { start, end } = span.stretch
-  lengths = if span.kind is :between(_) { 1 } else { 2 }
-  quotient_is_below(allowed, lengths * ratio.gap(start, end), start.bottom() * end.bottom(), limit)
+  reach = reach_of(span)
+  quotient_is_below(allowed, reach.top, reach.bottom, limit)
 }
 
 proof fn quotient_is_below(quotient: Ratio, top: Int, bottom: Int, limit: Limit) {
