@@ -9,45 +9,27 @@ pub const last_column = 60
 // A curve's whole height is at most this many rows, give or take rounding.
 const tallest = 15
 
-pub type Style =
-  | filled   // shaded from the axis, with positive values above it
-  | hanging  // a line, with positive values below the axis, as a beam sags
-
 pub data Row { label: Text, picture: Text }
 
 // The place is counted in columns, and may fall between two.
 type Sample { place: Ratio, value: Ratio }
+
+// The lowest and the highest row that a column's values round to, counted from the axis.
+type Reach { low: Int, high: Int }
 
 pub fn column_of(x: Ratio, length: Ratio) -> Int { nearest(in_columns(x, length)) }
 
 fn in_columns(x: Ratio, length: Ratio) -> Ratio { x.mul(ratio.whole(last_column)).div(length) }
 
 // Halves round away from 0, so that a curve and its mirror image look alike.
-fn nearest(number: Ratio) -> Int {
-  size = number.abs().add(ratio.fraction(1, 2)).floor().to_int() else panic("it's on the chart")
-  size * number.sign()
-}
+fn nearest(number: Ratio) -> Int { number.round_at(0).to_int() else panic("it's on the chart") }
 
-pub fn draw(survey: Survey, style: Style) -> List<Row> {
+// A line with positive values below the axis, as a beam sags.
+pub fn hanging(survey: Survey) -> List<Row> {
   points = samples(survey)
-  step = row_height(points)
-  heights = if style is :filled { shaded_heights(points) } else { nearest_heights(points) }
-  levels = heights.map(column => column.map(height => nearest(height.div(step))))
-  var top = 0, bottom = 0
-  for level in levels.flat_map(each => each) {
-    top = max(top, level)
-    bottom = min(bottom, level)
-  }
-
-  var rows = List<Row>()
-  for level in bottom..=top {
-    var picture = ""
-    for reached in levels { picture.push(mark(level, reached, style)) }
-    rows.push(Row { label: notation.exact(step.mul(ratio.whole(level))), picture })
-  }
-
-  if style is :filled { rows.reverse() }
-  rows
+  plot(nearest_heights(points), row_height(points), '*', (level, reach) => {
+    reach.low <= level <= reach.high
+  })
 }
 
 // For each column, the values that are nearer to it than to any other.
@@ -57,34 +39,74 @@ fn nearest_heights(points: [Sample]) -> List<List<Ratio>> {
   heights
 }
 
+// Shading from the axis, with positive values above it.
+pub fn shaded(survey: Survey) -> List<Row> {
+  points = samples(survey)
+  rows = plot(shaded_heights(points), row_height(points), '#', (level, reach) => {
+    0 < level <= reach.high or reach.low <= level < 0
+  })
+
+  rows.reversed()
+}
+
 // For each column, the values that it's shaded out to. One from between two columns goes to the one
 // that reaches further that way at its own place, so it only shows if it's beyond them both.
 fn shaded_heights(points: [Sample]) -> List<List<Ratio>> {
-  own = nearest_heights(points.filter(point => point.is_on_column()))
-  var heights = own
-  for point in points.filter(each => not each.is_on_column()) {
+  var own = List.filled(last_column + 1, List<Ratio>()), between = List<(Int, Ratio)>()
+  for point in points {
     left = point.place.floor().to_int() else panic("it's on the chart")
-    goes_right = reaches_further(own[left + 1], own[left], is_upward: point.value.sign() > 0)
-    heights[if goes_right { left + 1 } else { left }].push(point.value)
+    if point.place == ratio.whole(left) {
+      own[left].push(point.value)
+    } else {
+      between.push((left, point.value))
+    }
+  }
+
+  var heights = own
+  for (left, value) in between {
+    goes_right = reaches_further(own[left + 1], own[left], is_upward: value.sign() > 0)
+    heights[if goes_right { left + 1 } else { left }].push(value)
   }
 
   heights
 }
 
-fn Sample.is_on_column(self) -> Bool { @place == ratio.from_integer(@place.floor()) }
-
 fn reaches_further(column: [Ratio], other: [Ratio], is_upward: Bool) -> Bool {
   column.any(a => other.all(b => if is_upward { b.is_below(a) } else { a.is_below(b) }))
 }
 
-fn mark(level: Int, reached: [Int], style: Style) -> u8 {
-  low = reached.min() else panic("every column is sampled")
-  high = reached.max() else panic("every column is sampled")
-  match style {
-    :filled if level != 0 and min(low, 0) <= level <= max(high, 0) => '#'
-    :hanging if low <= level <= high => '*'
-    else => if level == 0 { '-' } else { ' ' }
+// The rows that take in the axis and each column's heights, `step` apart, from the most negative.
+fn plot(
+  heights: [List<Ratio>],
+  step: Ratio,
+  mark: u8,
+  is_marked: fn(Int, Reach) -> Bool,
+) -> List<Row> {
+  columns = heights.map(column => reach_of(column, step))
+  var top = 0, bottom = 0
+  for reach in columns {
+    top = max(top, reach.high)
+    bottom = min(bottom, reach.low)
   }
+
+  var rows = List<Row>()
+  for level in bottom..=top {
+    blank: u8 = if level == 0 { '-' } else { ' ' }
+    var picture = ""
+    for reach in columns {
+      picture.push(if is_marked(level, reach) { mark } else { blank })
+    }
+
+    rows.push(Row { label: notation.exact(step.mul(ratio.whole(level))), picture })
+  }
+
+  rows
+}
+
+fn reach_of(heights: [Ratio], step: Ratio) -> Reach {
+  levels = heights.map(height => nearest(height.div(step)))
+  (some(low), some(high)) = (levels.min(), levels.max()) else panic("every column is sampled")
+  Reach { low, high }
 }
 
 // The curve is read at each column, and also at its corners and turns, which may fall between two.

@@ -11,7 +11,7 @@ import ./solution
 
 fn shear_rows(lines: Str) -> List<Row> {
   curve = solution.solve(beam_of(lines)).answer.curve(piece => piece.shear)
-  draw(peaks.survey(curve), :filled)
+  shaded(peaks.survey(curve))
 }
 
 test "a jump is drawn on both sides of the axis" {
@@ -46,7 +46,7 @@ test "a hump between two columns still shows, though it isn't the highest" {
   pins = List.filled_by(61, i => "pin at {i}").join("; ")
   solved = solution.solve(beam_of("length 60; spread 24 from 0 to 60; {pins}"))
   curve = solved.answer.curve(piece => piece.moment)
-  rows = draw(peaks.survey(curve), :filled)
+  rows = shaded(peaks.survey(curve))
   row = rows.first_where(each => each.label == "1") else panic("the scale has a 1")
   for span in 5..55 { expect row.picture[span..span + 2].has('#') }
 }
@@ -59,7 +59,7 @@ test "a sag is drawn below the axis, and fits" (plan: Plan) {
   solved = solution.solve(beam_of(plan.text())) catch _ { return }
   curve = solved.answer.curve(piece => piece.sag)
   found = peaks.survey(curve)
-  rows = draw(found, :hanging)
+  rows = hanging(found)
   expect rows.size <= 17
   for column in 0..=60 { expect rows.any(row => row.picture[column] == '*') }
   if found.peaks.negative is none { expect rows[0].label == "0" }
@@ -95,7 +95,7 @@ fn stretched(waves: [Wave], widths: [Ratio]) -> List<Segment> {
 test "the columns on either side of a place reach as far as the curve does" (waves: [Wave; 5]) {
   curve = curve_of(waves)
   length = curve[curve.size - 1].stretch.end
-  rows = draw(peaks.survey(curve), :hanging)
+  rows = hanging(peaks.survey(curve))
   labels = rows.map(row => exact_number(row.label))
   half_row = if rows.size > 1 { labels[1].sub(labels[0]).div(whole(2)) } else { whole(0) }
   for segment in curve {
@@ -154,7 +154,7 @@ fn check_side(curve: [Segment], rows: [Row], step: Ratio) {
 }
 
 fn check_shading(curve: [Segment]) {
-  rows = draw(peaks.survey(curve), :filled)
+  rows = shaded(peaks.survey(curve))
   axis = rows.find_where(row => row.label == "0") else panic("there's an axis")
   step = if rows.size > 1 {
     exact_number(rows[0].label).sub(exact_number(rows[1].label))

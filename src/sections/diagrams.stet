@@ -10,9 +10,9 @@ type Diagram { title: Text, quantity: Quantity, rows: List<Row> }
 
 pub fn write(edit out: Page, solved: Solution, found: Surveys) {
   subject = solved.beam
-  shear = chart.draw(found.shear, :filled)
-  moment = chart.draw(found.moment, :filled)
-  sag = chart.draw(found.sag, :hanging)
+  shear = chart.shaded(found.shear)
+  moment = chart.shaded(found.moment)
+  sag = chart.hanging(found.sag)
   diagrams = [
     Diagram { title: "Shear", quantity: :force, rows: shear },
     Diagram { title: "Bending moment (sagging above the line)", quantity: :moment, rows: moment },
