@@ -74,6 +74,20 @@ test "the example's whole report" with scenarios {
   })
 }
 
+const readme: Str = embed "../README.md"
+
+fn readme_between(start: Str, end: Str) -> Str {
+  rest = readme.cut_text(start).1 else panic("README.md has no {start}")
+  rest.cut_text(end).0
+}
+
+test "README.md's example prints what it shows" with scenarios {
+  with_tool(() => {
+    expect run_command("--answers", input: readme_between("tmp/main --answers <<END\n", "END\n"))
+      == CommandResult { stdout: readme_between("```text\n", "```") }
+  })
+}
+
 fn without_working(report: Str) -> Text {
   (before, some(rest)) = report.cut_text("Step 1. ") else return report
   "{before}Support forces\n{rest.cut_text("Support forces\n").1 else panic("they follow")}"
